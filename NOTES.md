@@ -1,0 +1,23 @@
+# Notes
+
+## Open questions
+- **What sets a bridge's gap?** Here it's the length of the rhythm that she gives. If that brings
+  the next phrase in on another count than it was recorded from, she's told, and isn't refused.
+- **May a bridge wait between steps?** Here it may, since a wait makes no sound. It never plays a
+  step faster or slower than she defined it, so a triplet shuffle is a step of its own.
+- **Can a step be silent?** Here it has at least one sound. A silent shift of weight is written as
+  part of the step that follows it, as in `free,both -> free`.
+- **Should redefining a step change the phrases that use it?** Here it doesn't, since that could
+  leave them impossible to dance. A phrase keeps each step as it was when she entered it.
+- **Who else can connect?** The spec has one dancer, so there's one notebook and no sign-in, and the
+  server listens only on the loopback address.
+
+## Rules that always hold
+1. Every step in a phrase begins from the stance that the one before it leaves. I'm never asked to
+   lift a foot that I'm standing on, and a step that I can dance isn't refused for my stance.
+2. A suggested bridge fills its gap exactly, and sounds just the rhythm that I gave.
+3. A suggested bridge uses only my own steps, starts as the last phrase leaves me, and lands me
+   ready for the next. If there is such a bridge, I'm offered one.
+4. Triplets and other fractions are never rounded.
+5. Mirroring a phrase swaps my feet and nothing else, and doing it twice gives back the original.
+6. What the notebook has accepted is never lost, and a line that it refuses changes nothing.

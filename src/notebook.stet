@@ -1,0 +1,47 @@
+// What's saved, and the one way to change it.
+import server/rules
+import server/saved_state
+import server/store
+import ./names { Name }
+import ./refusal { Refusal }
+import ./steps { Step }
+
+const max_steps = 1_000
+
+pub type Notebook { steps: store.Table<Name, Step> = store.Table(max_rows: max_steps) }
+
+pub Notebook is store.Tables
+
+pub Notebook is saved_state.Stored {
+  // No row refers to another, so each one's type holds all of its rules.
+  fn rules(_before: Notebook, _after: Notebook, edit _tx: saved_state.Tx) {}
+}
+
+pub const database = saved_state.Database<Notebook>.new()
+
+type Verdict<T: Copy + Owned> = kept(T) | refused(Refusal)
+
+// Returns once all of `write`'s edits are on disk. If it's refused partway, none of them are kept.
+pub fn change<T: Copy + Owned>(write: pure fn(edit Notebook) -> T fails Refusal uses nothing) -> T {
+  verdict = database.change(rules.no_caller(), (book, tx) => {
+    Verdict<T>.kept(write(edit book)) catch refusal {
+      tx.rollback()
+      Verdict<T>.refused(refusal)
+    }
+  })
+
+  match verdict {
+    :kept(value) => value
+    :refused(refusal) => fail refusal
+  }
+}
+
+// ## Steps
+
+// Returns whether this replaced an earlier definition.
+pub fn Notebook.define(edit self, step: Step) -> Bool {
+  is_known = @steps.has(step.name)
+  if not is_known and @steps.size() >= max_steps { fail Refusal.over_limit(max_steps, "steps") }
+  @steps.put(step.name, step)
+  is_known
+}

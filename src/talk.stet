@@ -1,0 +1,62 @@
+// Handles one connection: it reads each line, and sends the reply.
+import error
+import net
+import server/listener
+import ./dialogue
+import ./protocol
+import ./refusal { Refusal }
+
+const max_line_size = 8_192
+
+pub const options: listener.Options = listener.Options {
+  idle_timeout: 4h,  // She may rehearse for a long while between two lines.
+  request_read_timeout: 5m,
+  shutdown_timeout: 4s,
+}
+
+pub fn handle_connection(edit connection: listener.Connection) {
+  connection.send("OK Tap Phrase Notebook\n")
+  var is_first_line = true
+  loop {
+    connection.mark_idle()  // A shutdown doesn't wait for a connection that is between requests.
+    line = connection.read_line(max_line_size).utf8_lossy()
+    if line.is_blank() { continue }
+
+    reply = answer(line, is_first_line)
+    connection.send("{reply.text}\n")
+    if reply.is_last { return }
+    is_first_line = false
+  }
+}
+
+data Reply { text: Text, is_last: Bool = false }
+
+fn answer(line: Str, is_first_line: Bool) -> Reply {
+  command = protocol.parse(line) catch refusal {
+    // A client that opens with something else may be speaking another protocol, so its later lines
+    // mustn't run. After that, an unknown word is only a typing slip.
+    is_stranger = is_first_line and refusal is :unknown_command
+    return Reply { text: "ERR {refusal.explain()}", is_last: is_stranger }
+  }
+
+  text = dialogue.respond(command) catch e {
+    match e {
+      Refusal(refusal) => "ERR {refusal.explain()}"
+      error.Error(failure) => {
+        Log.line("couldn't save a change: {failure}")
+        "ERR storage: that may not have been saved, so look before you enter it again"
+      }
+    }
+  }
+
+  Reply { text, is_last: command is :quit }
+}
+
+// The listener calls this whenever a connection ends, unless handle_connection returned normally.
+pub fn send_goodbye(socket: net.Conn, reason: listener.EndReason) {
+  match reason {
+    :full => _ = Net.write(socket, "ERR busy: try again later\n")
+    :too_long => _ = Net.write(socket, "ERR limit: a line has at most {max_line_size} bytes\n")
+    :draining | :idle | :stopped(_) | :closed | :aborted => {}
+  }
+}

@@ -14,17 +14,28 @@ fn say(line: Str, on: Str = "studio") -> Text {
 
 test "a defined step survives a power failure" {
   with_server(() => {
-    expect say("define hop standing -> same hop") == "OK defined hop"
+    expect say("define hop standing -> same hop:1") == "OK defined hop"
     power_loss()
     start([])
-    expect say("DEFINE Hop standing -> same land", on: "later") == "OK redefined hop"
+    expect say("DEFINE Hop standing -> same land:1", on: "later") == "OK redefined hop"
+  })
+}
+
+test "steps are listed by name until they're forgotten" {
+  with_server(() => {
+    expect say("define toe free -> same toe:1/3") == "OK defined toe"
+    expect say("define hop standing -> same hop:1") == "OK defined hop"
+    expect say("steps") == "  hop standing -> same hop:1\n  toe free -> same toe:1/3\nOK 2 steps"
+    expect say("forget hop") == "OK forgot hop"
+    expect say("forget hop") == "ERR missing: you have no step called hop"
+    expect say("steps") == "  toe free -> same toe:1/3\nOK 1 step"
   })
 }
 
 test "a stranger's first line closes the connection, and a later typing slip doesn't" {
   with_server(() => {
-    expect write_bytes("stranger", "EHLO a\ndefine hop any -> same hop\n", 1s).is_closed()
-    expect say("define hop standing -> same hop") == "OK defined hop"
+    expect write_bytes("stranger", "EHLO a\ndefine hop any -> same hop:1\n", 1s).is_closed()
+    expect say("define hop standing -> same hop:1") == "OK defined hop"
     expect say("defnie").starts_with("ERR unknown:")
 
     reply = write_bytes("studio", "\r\nquit\r\n", 1s)

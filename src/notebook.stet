@@ -45,3 +45,11 @@ pub fn Notebook.define(edit self, step: Step) -> Bool {
   @steps.put(step.name, step)
   is_known
 }
+
+pub fn Notebook.forget(edit self, name: Name) {
+  if not @steps.has(name) { fail Refusal.no_such_step(name) }
+  @steps.remove(name)
+}
+
+// The steps are in order of their names.
+pub fn Notebook.vocabulary(self) -> List<Step> { @steps.all().values() }

@@ -1,11 +1,15 @@
 // Why a line was refused, and how that's put to the dancer. A refused line changes nothing.
-import ./names
+import ./names { Name }
 
 pub type Refusal =
   | unknown_command
   | usage(form: Text)
   | bad_name
   | bad_footwork
+  | bad_length
+  | inexact(numerator: u64, denominator: u64)
+  | silent
+  | no_such_step(Name)
   | over_limit(limit: Int, things: Text)
 
 // The first word is a code for programs, and the rest is for her.
@@ -16,6 +20,11 @@ pub fn Refusal.explain(self) -> Text {
     :bad_name => "syntax: a name is 1 to {names.max_size} of a-z, 0-9 and -"
     :bad_footwork =>
       "syntax: a step needs free, standing, both or any, and leaves free, standing, both or same"
+    :bad_length => "syntax: a length is a number of beats above zero, such as 2, 1/3 or 3/2"
+    :inexact(numerator, denominator) =>
+      "inexact: {numerator}/{denominator} divides the beat too finely to be kept exactly"
+    :silent => "silent: there has to be at least one sound"
+    :no_such_step(name) => "missing: you have no step called {name}"
     :over_limit(limit, things) => "limit: there can be at most {limit} {things}"
   }
 }

@@ -1,5 +1,8 @@
 // One step of the dancer's vocabulary.
 import ./names { Name }
+import ./rhythm { Rhythm }
 import ./weight { Footwork }
 
-pub data Step { name: Name, footwork: Footwork, sounds: List<Name> }
+// `sounds` has her name for each of the rhythm's sounds.
+pub data Step { name: Name, footwork: Footwork, rhythm: Rhythm, sounds: List<Name> }
+  where sounds.size == rhythm.onsets.size

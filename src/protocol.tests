@@ -1,0 +1,34 @@
+import ./sheet
+
+fn read_back(definition: Str) -> Text {
+  :define(step) = parse("define {definition}") else panic("that's another command")
+  sheet.definition(step)
+}
+
+test "a definition reads back as it was written" {
+  definition = each(
+    "shuffle free -> same brush:1/3 spank:2/3",
+    "flap free,both -> standing brush:1/4 step:3/4",
+    "jump any -> both rest:1/2 land:3/2",
+  )
+  expect read_back(definition) == definition
+}
+
+expect read_back("Heel  both,standing,both -> same heel:2/4 rest:1/2")
+  == "heel standing,both -> same heel:1"
+
+expect parse("define hop standing same hop:1") fails :usage(_)
+expect parse("define hop standing -> same") fails :usage(_)
+expect parse("define hop standing -> same hop") fails :usage(_)
+expect parse("define hop! standing -> same hop:1") fails :bad_name
+expect parse("define hop left -> same hop:1") fails :bad_footwork
+expect parse("define hop standing, -> same hop:1") fails :bad_footwork
+expect parse("define hop standing -> any hop:1") fails :bad_footwork
+expect parse("define hop standing -> same hop:0") fails :bad_length
+expect parse("define pose any -> same rest:1") fails :silent
+expect parse("define roll any -> same{" tap:1/8".repeat(65)}") fails :over_limit(64, _)
+expect parse("define slow any -> same tap:5000 tap:1") fails :over_limit(5_000, _)
+
+test "any line is either read or refused" (line: Text) {
+  _ = parse(line) catch refusal { expect not refusal.explain().has('\n') }
+}

@@ -7,6 +7,7 @@ pub type Refusal =
   | bad_name
   | bad_footwork
   | bad_length
+  | bad_count
   | inexact(numerator: u64, denominator: u64)
   | silent
   | no_such_step(Name)
@@ -21,6 +22,7 @@ pub fn Refusal.explain(self) -> Text {
     :bad_footwork =>
       "syntax: a step needs free, standing, both or any, and leaves free, standing, both or same"
     :bad_length => "syntax: a length is a number of beats above zero, such as 2, 1/3 or 3/2"
+    :bad_count => "syntax: a count is inside the bar, such as 1, 2e, 2&, 2a, 3trip, 3let or 3+1/5"
     :inexact(numerator, denominator) =>
       "inexact: {numerator}/{denominator} divides the beat too finely to be kept exactly"
     :silent => "silent: there has to be at least one sound"

@@ -1,0 +1,62 @@
+// Counts time against the bar, the way a dancer says it.
+import ./beats { beat, Ticks }
+import ./refusal { Refusal }
+
+pub const max_meter = 64
+
+pub type Meter = Int where 1 <= it <= max_meter  // The number of beats in a bar.
+
+// A place within a bar. The offset is 0 on count 1.
+pub data Count { meter: Meter, offset: Ticks } where offset < meter * beat
+
+// The parts of a beat that have a spoken name. Any other is written as a fraction, as in 2+1/5.
+const syllables: List<(Text, Int)> = [
+  ("", 0),
+  ("e", beat / 4),
+  ("&", beat / 2),
+  ("a", beat / 4 * 3),
+  ("trip", beat / 3),
+  ("let", beat / 3 * 2),
+]
+
+// Returns how many bar lines are reached in this much time, and the count after them.
+pub fn Count.advance(self, time: Ticks) -> (Size, Count) {
+  claim result.1.meter == @meter
+  claim result.0 * (@meter * beat) + result.1.offset == @offset + time
+
+  bar = @meter * beat
+  ((@offset + time) / bar, Count { meter: @meter, offset: (@offset + time) % bar })
+}
+
+// Names the bar and count that are reached in this much time, as in "2:3&". This count is in bar 1.
+pub fn Count.position_after(self, time: Ticks) -> Text {
+  (bar_lines, count) = @advance(time)
+  "{bar_lines + 1}:{count.spoken()}"
+}
+
+pub fn Count.spoken(self) -> Text {
+  number = @offset / beat + 1
+  part = @offset % beat
+  for (syllable, ticks) in syllables {
+    if ticks == part { return "{number}{syllable}" }
+  }
+
+  "{number}+{beats.fraction(part)}"
+}
+
+// Reads a count as `spoken` writes it.
+pub fn parse_count(word: Str, meter: Meter) -> Count {
+  digits = word.bytes.find_where(c => not c.is_digit()) else word.size
+  number = word[..digits].to_int() else fail Refusal.bad_count
+  part = parse_part(word[digits..])
+  if number < 1 or number > meter or part >= beat { fail Refusal.bad_count }
+  Count { meter, offset: (number - 1) * beat + part }
+}
+
+fn parse_part(suffix: Str) -> Ticks {
+  for (syllable, ticks) in syllables {
+    if syllable == suffix { return ticks }
+  }
+
+  beats.parse(suffix.strip_prefix("+") else fail Refusal.bad_count)
+}

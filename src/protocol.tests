@@ -1,9 +1,7 @@
+import ./fixtures
 import ./sheet
 
-fn read_back(definition: Str) -> Text {
-  :define(step) = parse("define {definition}") else panic("that's another command")
-  sheet.definition(step)
-}
+fn read_back(definition: Str) -> Text { sheet.definition(fixtures.step(definition)) }
 
 test "a definition reads back as it was written" {
   definition = each(

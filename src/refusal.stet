@@ -1,5 +1,6 @@
 // Why a line was refused, and how that's put to the dancer. A refused line changes nothing.
 import ./names { Name }
+import ./weight { Foot, Load, Stance }
 
 pub type Refusal =
   | unknown_command
@@ -10,6 +11,7 @@ pub type Refusal =
   | bad_count
   | inexact(numerator: u64, denominator: u64)
   | silent
+  | misstep(foot: Foot, step: Name, needs: List<Load>, stance: Stance)
   | no_such_step(Name)
   | over_limit(limit: Int, things: Text)
 
@@ -26,7 +28,19 @@ pub fn Refusal.explain(self) -> Text {
     :inexact(numerator, denominator) =>
       "inexact: {numerator}/{denominator} divides the beat too finely to be kept exactly"
     :silent => "silent: there has to be at least one sound"
+    :misstep(foot, step, needs, stance) => {
+      wanted = needs.map(load => need_in_words(foot, load)).join(" or ")
+      "stance: {foot.letter} {step} needs {wanted}, but you'd be standing on {stance.label}"
+    }
     :no_such_step(name) => "missing: you have no step called {name}"
     :over_limit(limit, things) => "limit: there can be at most {limit} {things}"
+  }
+}
+
+fn need_in_words(foot: Foot, load: Load) -> Text {
+  match load {
+    :free => "your {foot.name} foot free"
+    :standing => "all your weight on {foot.letter}"
+    :both => "your weight on both"
   }
 }

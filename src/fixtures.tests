@@ -1,0 +1,14 @@
+// Steps and phrases that several modules' tests share.
+import ./bars { Count }
+import ./phrases { Phrase }
+import ./protocol
+import ./steps { Step }
+import ./weight { Stance }
+
+pub fn step(definition: Str) -> Step {
+  :define(defined) = protocol.parse("define {definition}") else panic("that's another command")
+  defined
+}
+
+// An empty phrase that begins on count 1 of 4.
+pub fn standing_on(stance: Stance) -> Phrase { Phrase(Count { meter: 4, offset: 0 }, stance) }

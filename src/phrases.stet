@@ -1,0 +1,89 @@
+// A phrase is a run of steps and rests that can be danced. Other modules can't write its fields.
+import server/store
+import ./bars { Count }
+import ./beats { Length, Ticks }
+import ./refusal { Refusal }
+import ./steps { Step }
+import ./weight { Foot, Stance }
+
+const max_notes = 5_000
+
+// A move has its own copy of its step, so that redefining the step can't break a phrase.
+pub type Move = dance(foot: Foot, step: Step) | rest(Length)
+
+pub fn Move.length(self) -> Ticks {
+  match self {
+    :dance(_, step) => step.rhythm.length
+    :rest(length) => length
+  }
+}
+
+fn Move.note_count(self) -> Size {
+  match self {
+    :dance(_, step) => step.sounds.size
+    :rest(_) => 1
+  }
+}
+
+// A move, with the stance that it leaves and the time from the phrase's start at which it ends.
+pub data Entry { move: Move, leaves: Stance, ends: Ticks }
+
+pub type Phrase {
+  pub readonly first_count: Count,
+  pub readonly first_stance: Stance,
+  pub readonly entries: List<Entry> = [],
+}
+  // Every move begins from the stance that the previous one leaves, and as soon as that one ends.
+  claim every i, entry in @entries {
+    if i == 0 {
+      follows(entry, @first_stance, 0)
+    } else {
+      follows(entry, @entries[i - 1].leaves, @entries[i - 1].ends)
+    }
+  }
+
+pub Phrase is store.Row
+
+fn follows(entry: Entry, stance: Stance, time: Ticks) -> Bool {
+  entry.ends - time == entry.move.length() and match entry.move {
+    :dance(foot, step) => step.footwork.stance_after(foot, stance) == entry.leaves
+    :rest(_) => stance == entry.leaves
+  }
+}
+
+pub fn Phrase.new(first_count: Count, first_stance: Stance) -> Phrase {
+  Phrase { first_count, first_stance }
+}
+
+pub fn Phrase.last_stance(self) -> Stance { @entries.last()?.leaves else @first_stance }
+
+pub fn Phrase.length(self) -> Ticks { @entries.last()?.ends else 0 }
+
+pub fn Phrase.push(edit self, move: Move) {
+  claim @first_stance == old @first_stance and @first_count == old @first_count
+  claim if fails { @entries == old @entries }
+  claim if succeeds {
+    @entries == old @entries + [Entry { move, leaves: @last_stance(), ends: @length() }]
+  }
+
+  // A step is refused for her stance exactly when its foot doesn't bear what it needs.
+  claim (fails Refusal(:misstep(_, _, _, _)))
+    == (move is :dance(foot, step)
+      and not step.footwork.needs.has(weight.load_on(foot, old @last_stance())))
+
+  stance = @last_stance()
+  leaves = match move {
+    :dance(foot, step) => step.footwork.stance_after(foot, stance)
+      else fail Refusal.misstep(foot, step.name, step.footwork.needs, stance)
+    :rest(_) => stance
+  }
+
+  ends = beats.add(@length(), move.length())
+  if @entries.sum(entry => entry.move.note_count()) + move.note_count() > max_notes {
+    fail Refusal.over_limit(max_notes, "sounds and rests in a phrase")
+  }
+
+  @entries.push(Entry { move, leaves, ends })
+}
+
+pub fn Phrase.pop(edit self) -> Move? { (try @entries.pop()).move }

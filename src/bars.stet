@@ -28,6 +28,8 @@ pub fn Count.advance(self, time: Ticks) -> (Size, Count) {
   ((@offset + time) / bar, Count { meter: @meter, offset: (@offset + time) % bar })
 }
 
+pub fn Count.time_to_bar_line(self) -> Ticks { @meter * beat - @offset }
+
 // Names the bar and count that are reached in this much time, as in "2:3&". This count is in bar 1.
 pub fn Count.position_after(self, time: Ticks) -> Text {
   (bar_lines, count) = @advance(time)

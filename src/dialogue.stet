@@ -1,10 +1,17 @@
 // Carries out each command. A reply is any number of indented lines, and then one that begins with
 // OK.
-import ./notebook { database }
-import ./protocol { Command }
+import ./names { Name }
+import ./notebook { database, Notebook }
+import ./phrases { Move, Phrase }
+import ./protocol { Command, Cue }
+import ./refusal { Refusal }
 import ./sheet
 
-pub fn respond(command: Command) -> Text {
+// What one connection is in the middle of. A recording has no draft: each line goes straight into
+// the notebook, so a dropped connection loses nothing.
+pub type Mode = browsing | recording(phrase: Name)
+
+pub fn respond(edit mode: Mode, command: Command) -> Text {
   match command {
     :define(step) => {
       was_known = notebook.change(book => book.define(step))
@@ -18,10 +25,80 @@ pub fn respond(command: Command) -> Text {
       notebook.change(book => book.forget(name))
       ok("forgot {name}")
     }
+    :record(name, count, stance) => {
+      phrase = Phrase(count, stance)
+      notebook.change(book => book.add_phrase(name, phrase))
+      begin_recording(edit mode, name, phrase)
+    }
+    :resume(name) => begin_recording(edit mode, name, database.state().phrase(name))
+    :enter(cues) => enter(mode.phrase_being_recorded(), cues)
+    :undo => undo(mode.phrase_being_recorded())
+    :done => finish(edit mode)
+    :list_phrases => {
+      lines = database.state().all_phrases().map(row => sheet.summary(row.key(), row.value()))
+      ok(lines.size.with_noun("phrase", "phrases"), lines)
+    }
+    :show(name) => show(name, database.state().phrase(name))
+    :erase(name) => {
+      notebook.change(book => book.erase(name))
+      ok("erased {name}")
+    }
     :quit => ok("goodbye")
   }
 }
 
 fn ok(summary: Str, details: [Text] = []) -> Text {
   details.map(line => "  {line}\n").join("") + "OK {summary}"
+}
+
+fn show(name: Name, phrase: Phrase) -> Text {
+  ok(sheet.summary(name, phrase), sheet.counted_moves(phrase))
+}
+
+fn finish(edit mode: Mode) -> Text {
+  :recording(name) = replace(edit mode, :browsing) else return ok("done")
+
+  // She can leave a recording even if its phrase has been erased meanwhile.
+  phrase = database.state().phrase(name) catch :no_such_phrase(_) { return ok("done") }
+  ok(sheet.summary(name, phrase))
+}
+
+// ## Recording
+
+fn begin_recording(edit mode: Mode, name: Name, phrase: Phrase) -> Text {
+  mode = :recording(name)
+  ok(sheet.progress(name, phrase))
+}
+
+fn Mode.phrase_being_recorded(self) -> Name {
+  :recording(name) = self else fail Refusal.not_recording
+  name
+}
+
+fn enter(name: Name, cues: [Cue]) -> Text {
+  phrase = notebook.change(book => {
+    moves = cues.map(cue => look_up(book, cue))
+    edit recorded = book.phrase_to_edit(name)
+    for move in moves { recorded.push(move) }
+    copy recorded
+  })
+
+  ok(sheet.progress(name, phrase), sheet.counted_moves(phrase, phrase.entries.size - cues.size))
+}
+
+fn look_up(book: Notebook, cue: Cue) -> Move {
+  match cue {
+    :dance(foot, step) => :dance(foot, book.step(step))
+    :rest(length) => :rest(length)
+  }
+}
+
+fn undo(name: Name) -> Text {
+  (phrase, move) = notebook.change(book => {
+    edit recorded = book.phrase_to_edit(name)
+    last = recorded.pop() else fail Refusal.nothing_to_undo
+    (copy recorded, last)
+  })
+
+  ok(sheet.progress(name, phrase), ["took back {sheet.move_text(move)}"])
 }

@@ -1,5 +1,6 @@
 // These tests run the real main on a simulated network, disk and clock.
-import server/scenarios { checkpoint, power_loss, send_sigterm, start, write_bytes }
+import tasks
+import server/scenarios { checkpoint, power_loss, send_sigterm, set_disk_fault, start, write_bytes }
 
 with scenarios
 
@@ -11,6 +12,20 @@ fn with_server(scenario: fn()) { scenarios.run(main, settings: ["--port", "8090"
 fn say(line: Str, on: Str = "studio") -> Text {
   write_bytes(on, "{line}\n", 10s).bytes().utf8_lossy().trim_prefix(greeting).trim_end()
 }
+
+fn say_all(lines: [Str]) {
+  for line in lines { expect say(line).lines().last()?.starts_with("OK ") == true }
+}
+
+fn define_basics() {
+  say_all([
+    "define shuffle free -> same brush:1/3 spank:1/3",
+    "define step free,both -> standing step:1/3",
+    "define hop standing -> same hop:1/3",
+  ])
+}
+
+// ## Steps and connections
 
 test "a defined step survives a power failure" {
   with_server(() => {
@@ -50,5 +65,110 @@ test "a shutdown doesn't wait for an idle client" {
     send_sigterm()
     expect since.exit_codes() == [0]
     expect checkpoint().at - since.at < 1000
+  })
+}
+
+// ## Recording
+
+test "moves are counted against the bar as they're entered" {
+  with_server(() => {
+    define_basics()
+    expect say("record waltz L in 3 from 3trip")
+      == "OK waltz: on L at count 3trip, 2/3 beat left in bar 1"
+    expect say("R shuffle") == """
+        1:3trip  R shuffle  brush@3trip spank@3let  on L
+      OK waltz: on L at count 1, bar 1 is full
+      """
+    expect say("R step rest 1/6").ends_with("on R at count 1&, 2 1/2 beats left in bar 2")
+    expect say("done") == "OK waltz: 1 1/6 beats in 3, from 1:3trip on L to 2:1& on R"
+    expect say("L step").starts_with("ERR mode:")
+    expect say("show waltz") == """
+        1:3trip  R shuffle  brush@3trip spank@3let  on L
+        2:1      R step     step@1                  on R
+        2:1trip  rest 1/6                           on R
+      OK waltz: 1 1/6 beats in 3, from 1:3trip on L to 2:1& on R
+      """
+  })
+}
+
+test "a step on the foot that she's standing on is caught, and none of its line is kept" {
+  with_server(() => {
+    define_basics()
+    say_all(["record a L"])
+    expect say("R step R shuffle")
+      == "ERR stance: R shuffle needs your right foot free, but you'd be standing on R"
+    expect say("R hop")
+      == "ERR stance: R hop needs all your weight on R, but you'd be standing on L"
+    expect say("R step L wing") == "ERR missing: you have no step called wing"
+    expect say("show a") == "OK a: 0 beats in 4, from 1:1 on L to 1:1 on L"
+  })
+}
+
+test "a recording can be taken up again after a power failure, and undone" {
+  with_server(() => {
+    define_basics()
+    say_all(["record a L", "R step"])
+    power_loss()
+    start([])
+    expect say("record a", on: "later") == "OK a: on R at count 1trip, 3 2/3 beats left in bar 1"
+    expect say("undo", on: "later")
+      == "  took back R step\nOK a: on L at count 1, 4 beats left in bar 1"
+    expect say("undo", on: "later").starts_with("ERR empty:")
+  })
+}
+
+test "a phrase isn't changed by redefining or forgetting its steps, or by reusing its name" {
+  with_server(() => {
+    define_basics()
+    say_all(["record a L", "R step R hop"])
+    original = say("show a")
+    say_all(["define step both -> same stamp:1", "forget hop"])
+    expect say("record a R").starts_with("ERR taken:")
+    expect say("show a") == original
+  })
+}
+
+test "phrases are listed until they're erased" {
+  with_server(() => {
+    say_all(["record a both", "rest 4", "record b R"])
+    expect say("erase b", on: "upstairs") == "OK erased b"
+    for line in ["rest 1", "erase b", "show b", "record b"] {
+      expect say(line) == "ERR missing: you have no phrase called b"
+    }
+
+    expect say("done") == "OK done"
+    expect say("phrases") == "  a: 4 beats in 4, from 1:1 on both to 2:1 on both\nOK 1 phrase"
+  })
+}
+
+test "when several connections step onto the same foot at once, only one is accepted" {
+  with_server(() => {
+    say_all(["define step free -> standing step:1", "record a L"])
+    for i in 0..3 { _ = say("record a", on: "window-{i}") }
+    replies = simulate(only: [], () => tasks.map_index(3, i => say("R step", on: "window-{i}")))
+    expect replies.count(reply => reply.starts_with("ERR stance:")) == 2
+    expect say("done") == "OK a: 1 beat in 4, from 1:1 on L to 1:2 on R"
+  })
+}
+
+test "a move that can't be saved is reported, and she can carry on" {
+  with_server(() => {
+    say_all(["record a L"])
+    set_disk_fault(:full)
+    expect say("rest 1").starts_with("ERR storage:")
+    set_disk_fault(:ok)
+    expect say("rest 2").ends_with("OK a: on L at count 3, 2 beats left in bar 1")
+  })
+}
+
+test "whatever fails, a line is kept whole or not at all, and an accepted one is kept" {
+  with_server(() => {
+    say_all(["define step free -> standing step:1", "record a L"])
+    reply = simulate(() => say("R step L step R step"))
+
+    now = say("record a", on: "later")
+    is_kept = now == "OK a: on R at count 4, 1 beat left in bar 1"
+    is_dropped = now == "OK a: on L at count 1, 4 beats left in bar 1"
+    expect is_kept or (is_dropped and not reply.contains("OK"))
   })
 }

@@ -3,12 +3,17 @@ import server/rules
 import server/saved_state
 import server/store
 import ./names { Name }
+import ./phrases { Phrase }
 import ./refusal { Refusal }
 import ./steps { Step }
 
 const max_steps = 1_000
+const max_phrases = 10_000
 
-pub type Notebook { steps: store.Table<Name, Step> = store.Table(max_rows: max_steps) }
+pub type Notebook {
+  steps: store.Table<Name, Step> = store.Table(max_rows: max_steps),
+  phrases: store.Table<Name, Phrase> = store.Table(max_rows: max_phrases),
+}
 
 pub Notebook is store.Tables
 
@@ -53,3 +58,32 @@ pub fn Notebook.forget(edit self, name: Name) {
 
 // The steps are in order of their names.
 pub fn Notebook.vocabulary(self) -> List<Step> { @steps.all().values() }
+
+pub fn Notebook.step(self, name: Name) -> Step {
+  @steps.get(name) else fail Refusal.no_such_step(name)
+}
+
+// ## Phrases
+
+pub fn Notebook.phrase(self, name: Name) -> Phrase {
+  @phrases.get(name) else fail Refusal.no_such_phrase(name)
+}
+
+pub fn Notebook.all_phrases(self) -> store.Iter<Name, Phrase> { @phrases.all() }
+
+// A new phrase never takes the place of one that she has.
+pub fn Notebook.add_phrase(edit self, name: Name, phrase: Phrase) {
+  if @phrases.has(name) { fail Refusal.name_taken(name) }
+  if @phrases.size() >= max_phrases { fail Refusal.over_limit(max_phrases, "phrases") }
+  @phrases.insert(name, phrase)
+}
+
+pub fn Notebook.phrase_to_edit(edit self, name: Name) -> edit Phrase fails Refusal {
+  edit phrase = @phrases.get_to_edit(name) else fail Refusal.no_such_phrase(name)
+  phrase
+}
+
+pub fn Notebook.erase(edit self, name: Name) {
+  if not @phrases.has(name) { fail Refusal.no_such_phrase(name) }
+  @phrases.remove(name)
+}

@@ -1,12 +1,32 @@
 // Reads a line as a command. Capitals and extra spaces make no difference.
-import ./beats
+import ./bars { Count, Meter }
+import ./beats { Length }
 import ./names { Name }
 import ./refusal { Refusal }
 import ./rhythm { Note, Rhythm }
 import ./steps { Step }
-import ./weight { Footwork, Load }
+import ./weight { Foot, Footwork, Load, Stance }
 
-pub type Command = define(Step) | list_steps | forget(step: Name) | quit
+const usual_meter = 4
+const record_form = "record NAME STANCE [in METER] [from COUNT]"
+const moves_form = "each move as L STEP, R STEP or rest BEATS"
+
+// A move as she enters it, before its step is looked up.
+pub type Cue = dance(foot: Foot, step: Name) | rest(Length)
+
+pub type Command =
+  | define(Step)
+  | list_steps
+  | forget(step: Name)
+  | record(phrase: Name, count: Count, stance: Stance)
+  | resume(phrase: Name)
+  | enter(List<Cue>)
+  | undo
+  | done
+  | list_phrases
+  | show(phrase: Name)
+  | erase(phrase: Name)
+  | quit
 
 pub fn parse(line: Str) -> Command {
   lowered = line.lower_ascii()
@@ -18,12 +38,26 @@ pub fn parse(line: Str) -> Command {
     ["steps"] => :list_steps
     ["forget", name] => :forget(parse_name(name))
     ["forget", ..] => fail Refusal.usage("forget STEP")
+    ["record", name] => :resume(parse_name(name))
+    ["record", name, stance, ..] =>
+      :record(parse_name(name), parse_first_count(words[3..]), parse_stance(stance))
+    ["record"] => fail Refusal.usage(record_form)
+    ["l" | "r" | "rest", ..] => :enter(words.chunks(2).map(parse_cue))
+    ["undo"] => :undo
+    ["done"] => :done
+    ["phrases"] => :list_phrases
+    ["show", name] => :show(parse_name(name))
+    ["show", ..] => fail Refusal.usage("show PHRASE")
+    ["erase", name] => :erase(parse_name(name))
+    ["erase", ..] => fail Refusal.usage("erase PHRASE")
     ["quit"] => :quit
     else => fail Refusal.unknown_command
   }
 }
 
 fn parse_name(word: Str) -> Name { Name.of(word) else fail Refusal.bad_name }
+
+// ## Steps
 
 fn parse_load(word: Str) -> Load { Load.from_name(word) else fail Refusal.bad_footwork }
 
@@ -45,4 +79,35 @@ fn parse_step(name: Name, footwork: Footwork, words: [Str]) -> Step {
   }
 
   Step { name, footwork, rhythm: Rhythm(notes), sounds }
+}
+
+// ## Phrases
+
+fn parse_stance(word: Str) -> Stance {
+  Stance.all.first_where(stance => stance.label.equals_no_case_ascii(word))
+    else fail Refusal.bad_stance
+}
+
+fn parse_first_count(words: [Str]) -> Count {
+  match words {
+    [] => Count { meter: usual_meter, offset: 0 }
+    ["in", meter] => Count { meter: parse_meter(meter), offset: 0 }
+    ["from", count] => bars.parse_count(count, usual_meter)
+    ["in", meter, "from", count] => bars.parse_count(count, parse_meter(meter))
+    else => fail Refusal.usage(record_form)
+  }
+}
+
+fn parse_meter(word: Str) -> Meter {
+  number = word.to_int() else fail Refusal.bad_meter
+  Meter.of(number) else fail Refusal.bad_meter
+}
+
+fn parse_cue(words: [Str]) -> Cue {
+  match words {
+    ["l", step] => :dance(:left, parse_name(step))
+    ["r", step] => :dance(:right, parse_name(step))
+    ["rest", length] => :rest(beats.parse(length))
+    else => fail Refusal.usage(moves_form)
+  }
 }

@@ -27,6 +27,19 @@ expect parse("define pose any -> same rest:1") fails :silent
 expect parse("define roll any -> same{" tap:1/8".repeat(65)}") fails :over_limit(64, _)
 expect parse("define slow any -> same tap:5000 tap:1") fails :over_limit(5_000, _)
 
+expect parse("record a L in 3 from 3&")
+  == :record("a", Count { meter: 3, offset: beats.parse("5/2") }, :left)
+
+expect parse("record a heels") fails :bad_stance
+expect parse("record a both in 0") fails :bad_meter
+expect parse("record a both in 65") fails :bad_meter
+expect parse("record a both in 3 from 4") fails :bad_count
+expect parse("record a both in") fails :usage(_)
+
+expect parse("R undo rest 1") == :enter([:dance(:right, "undo"), :rest(beats.beat)])
+expect parse("R hop L") fails :usage(_)
+expect parse("R hop hop L") fails :usage(_)
+
 test "any line is either read or refused" (line: Text) {
   _ = parse(line) catch refusal { expect not refusal.explain().has('\n') }
 }

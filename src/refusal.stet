@@ -1,4 +1,5 @@
 // Why a line was refused, and how that's put to the dancer. A refused line changes nothing.
+import ./bars
 import ./names { Name }
 import ./weight { Foot, Load, Stance }
 
@@ -8,11 +9,17 @@ pub type Refusal =
   | bad_name
   | bad_footwork
   | bad_length
+  | bad_stance
+  | bad_meter
   | bad_count
   | inexact(numerator: u64, denominator: u64)
   | silent
   | misstep(foot: Foot, step: Name, needs: List<Load>, stance: Stance)
   | no_such_step(Name)
+  | no_such_phrase(Name)
+  | name_taken(Name)
+  | not_recording
+  | nothing_to_undo
   | over_limit(limit: Int, things: Text)
 
 // The first word is a code for programs, and the rest is for her.
@@ -24,6 +31,8 @@ pub fn Refusal.explain(self) -> Text {
     :bad_footwork =>
       "syntax: a step needs free, standing, both or any, and leaves free, standing, both or same"
     :bad_length => "syntax: a length is a number of beats above zero, such as 2, 1/3 or 3/2"
+    :bad_stance => "syntax: a stance is L, R or both"
+    :bad_meter => "syntax: a bar has 1 to {bars.max_meter} beats"
     :bad_count => "syntax: a count is inside the bar, such as 1, 2e, 2&, 2a, 3trip, 3let or 3+1/5"
     :inexact(numerator, denominator) =>
       "inexact: {numerator}/{denominator} divides the beat too finely to be kept exactly"
@@ -33,6 +42,10 @@ pub fn Refusal.explain(self) -> Text {
       "stance: {foot.letter} {step} needs {wanted}, but you'd be standing on {stance.label}"
     }
     :no_such_step(name) => "missing: you have no step called {name}"
+    :no_such_phrase(name) => "missing: you have no phrase called {name}"
+    :name_taken(name) => "taken: you already have a phrase called {name}"
+    :not_recording => "mode: you aren't recording, so begin with record"
+    :nothing_to_undo => "empty: there's nothing to undo"
     :over_limit(limit, things) => "limit: there can be at most {limit} {things}"
   }
 }

@@ -1,5 +1,9 @@
 // Writes out what's in the notebook, for the dancer to read.
+import unicode
+import ./bars { Count }
 import ./beats
+import ./names { Name }
+import ./phrases { Entry, Move, Phrase }
 import ./steps { Step }
 import ./weight { Footwork, Load }
 
@@ -19,4 +23,55 @@ fn footwork_text(footwork: Footwork) -> Text {
   takes_any = Load.all.all(load => footwork.needs.has(load))
   needs: Text = if takes_any { "any" } else { footwork.needs.map(load => load.name).join(",") }
   "{needs} -> {footwork.leaves?.name else "same"}"
+}
+
+pub fn move_text(move: Move) -> Text {
+  match move {
+    :dance(foot, step) => "{foot.letter} {step.name}"
+    :rest(length) => "rest {beats.fraction(length)}"
+  }
+}
+
+// Writes a line for each move from the one at `first` on, with the count of each of its sounds.
+pub fn counted_moves(phrase: Phrase, first: Size = 0) -> List<Text> {
+  rows = phrase.entries[first..].map(entry => counted_row(entry, phrase.first_count))
+  aligned = unicode.format_table(rows, [])
+  aligned.lines().map(line => copy line)
+}
+
+fn counted_row(entry: Entry, first_count: Count) -> List<Text> {
+  starts = entry.ends - entry.move.length()
+  var sounds = List<Text>()
+  if entry.move is :dance(_, step) {
+    for i, sound in step.sounds {
+      (_, count) = first_count.advance(starts + step.rhythm.onsets[i])
+      sounds.push("{sound}@{count.spoken()}")
+    }
+  }
+
+  [
+    first_count.position_after(starts),
+    move_text(entry.move),
+    sounds.join(" "),
+    "on {entry.leaves.label}",
+  ]
+}
+
+pub fn summary(name: Name, phrase: Phrase) -> Text {
+  count = phrase.first_count
+  beginning = "{count.position_after(0)} on {phrase.first_stance.label}"
+  ending = "{count.position_after(phrase.length())} on {phrase.last_stance().label}"
+  "{name}: {beats.in_words(phrase.length())} in {count.meter}, from {beginning} to {ending}"
+}
+
+// Says where she is now, and how much of the bar she has left to fill.
+pub fn progress(name: Name, phrase: Phrase) -> Text {
+  (bar_lines, count) = phrase.first_count.advance(phrase.length())
+  bar = if count.offset == 0 and bar_lines > 0 {
+    "bar {bar_lines} is full"
+  } else {
+    "{beats.in_words(count.time_to_bar_line())} left in bar {bar_lines + 1}"
+  }
+
+  "{name}: on {phrase.last_stance().label} at count {count.spoken()}, {bar}"
 }

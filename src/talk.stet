@@ -2,7 +2,7 @@
 import error
 import net
 import server/listener
-import ./dialogue
+import ./dialogue { Mode }
 import ./protocol
 import ./refusal { Refusal }
 
@@ -16,13 +16,13 @@ pub const options: listener.Options = listener.Options {
 
 pub fn handle_connection(edit connection: listener.Connection) {
   connection.send("OK Tap Phrase Notebook\n")
-  var is_first_line = true
+  var mode = Mode.browsing, is_first_line = true
   loop {
     connection.mark_idle()  // A shutdown doesn't wait for a connection that is between requests.
     line = connection.read_line(max_line_size).utf8_lossy()
     if line.is_blank() { continue }
 
-    reply = answer(line, is_first_line)
+    reply = answer(edit mode, line, is_first_line)
     connection.send("{reply.text}\n")
     if reply.is_last { return }
     is_first_line = false
@@ -31,7 +31,7 @@ pub fn handle_connection(edit connection: listener.Connection) {
 
 data Reply { text: Text, is_last: Bool = false }
 
-fn answer(line: Str, is_first_line: Bool) -> Reply {
+fn answer(edit mode: Mode, line: Str, is_first_line: Bool) -> Reply {
   command = protocol.parse(line) catch refusal {
     // A client that opens with something else may be speaking another protocol, so its later lines
     // mustn't run. After that, an unknown word is only a typing slip.
@@ -39,7 +39,7 @@ fn answer(line: Str, is_first_line: Bool) -> Reply {
     return Reply { text: "ERR {refusal.explain()}", is_last: is_stranger }
   }
 
-  text = dialogue.respond(command) catch e {
+  text = dialogue.respond(edit mode, command) catch e {
     match e {
       Refusal(refusal) => "ERR {refusal.explain()}"
       error.Error(failure) => {

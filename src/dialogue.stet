@@ -32,6 +32,7 @@ pub fn respond(edit mode: Mode, command: Command) -> Text {
     }
     :resume(name) => begin_recording(edit mode, name, database.state().phrase(name))
     :enter(cues) => enter(mode.phrase_being_recorded(), cues)
+    :add(next) => add(mode.phrase_being_recorded(), next)
     :undo => undo(mode.phrase_being_recorded())
     :done => finish(edit mode)
     :list_phrases => {
@@ -39,6 +40,7 @@ pub fn respond(edit mode: Mode, command: Command) -> Text {
       ok(lines.size.with_noun("phrase", "phrases"), lines)
     }
     :show(name) => show(name, database.state().phrase(name))
+    :mirror(name, image) => mirror(name, image)
     :erase(name) => {
       notebook.change(book => book.erase(name))
       ok("erased {name}")
@@ -53,6 +55,16 @@ fn ok(summary: Str, details: [Text] = []) -> Text {
 
 fn show(name: Name, phrase: Phrase) -> Text {
   ok(sheet.summary(name, phrase), sheet.counted_moves(phrase))
+}
+
+fn mirror(name: Name, image_name: Name) -> Text {
+  image = notebook.change(book => {
+    mirrored = book.phrase(name).mirrored()
+    book.add_phrase(image_name, mirrored)
+    mirrored
+  })
+
+  show(image_name, image)
 }
 
 fn finish(edit mode: Mode) -> Text {
@@ -91,6 +103,18 @@ fn look_up(book: Notebook, cue: Cue) -> Move {
     :dance(foot, step) => :dance(foot, book.step(step))
     :rest(length) => :rest(length)
   }
+}
+
+fn add(name: Name, next_name: Name) -> Text {
+  (phrase, warnings) = notebook.change(book => {
+    next = book.phrase(next_name)
+    edit recorded = book.phrase_to_edit(name)
+    entrance = recorded.last_count()
+    recorded.append(next)
+    (copy recorded, sheet.entrance_warnings(next_name, next.first_count, entrance))
+  })
+
+  ok(sheet.progress(name, phrase), warnings)
 }
 
 fn undo(name: Name) -> Text {

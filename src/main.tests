@@ -172,3 +172,52 @@ test "whatever fails, a line is kept whole or not at all, and an accepted one is
     expect is_kept or (is_dropped and not reply.contains("OK"))
   })
 }
+
+// ## Mirroring and joining
+
+test "a mirror swaps her feet, and its mirror is the original" {
+  with_server(() => {
+    define_basics()
+    say_all(["record a L from 2", "R shuffle R step rest 1", "done"])
+    original = say("show a")
+    expect say("mirror a as b") == """
+        1:2     L shuffle  brush@2 spank@2trip  on R
+        1:2let  L step     step@2let            on L
+        1:3     rest 1                          on L
+      OK b: 2 beats in 4, from 1:2 on R to 1:4 on L
+      """
+    expect say("mirror b as a").starts_with("ERR taken:")
+    say_all(["erase a"])
+    expect say("mirror b as a") == original
+  })
+}
+
+test "a phrase can be added to a recording only from the stance that it begins on" {
+  with_server(() => {
+    define_basics()
+    say_all(["record a L", "R shuffle R step rest 3", "mirror a as b", "record routine L"])
+    expect say("add a") == "OK routine: on R at count 1, bar 1 is full"
+    expect say("add a") == "ERR stance: that phrase begins on L, but you'd be standing on R"
+    expect say("add b") == "OK routine: on L at count 1, bar 2 is full"
+    expect say("add routine") == "OK routine: on L at count 1, bar 4 is full"
+  })
+}
+
+test "she's told when an added phrase is counted differently than it was recorded" {
+  with_server(() => {
+    say_all(["record a L in 3 from 3&", "rest 1", "record routine L"])
+    expect say("add a") == """
+        note: a was recorded in 3, and this is in 4
+        note: a was recorded from count 3&, and comes in on 1
+      OK routine: on L at count 2, 3 beats left in bar 1
+      """
+  })
+}
+
+test "none of a phrase is added if all of it won't fit" {
+  with_server(() => {
+    say_all(["record a L", "rest 4 rest 3996"])
+    expect say("add a") == "ERR limit: there can be at most 5000 beats"
+    expect say("done") == "OK a: 4000 beats in 4, from 1:1 on L to 1001:1 on L"
+  })
+}

@@ -59,6 +59,9 @@ pub fn Phrase.last_stance(self) -> Stance { @entries.last()?.leaves else @first_
 
 pub fn Phrase.length(self) -> Ticks { @entries.last()?.ends else 0 }
 
+// The count on which whatever comes next would begin.
+pub fn Phrase.last_count(self) -> Count { @first_count.advance(@length()).1 }
+
 pub fn Phrase.push(edit self, move: Move) {
   claim @first_stance == old @first_stance and @first_count == old @first_count
   claim if fails { @entries == old @entries }
@@ -87,3 +90,50 @@ pub fn Phrase.push(edit self, move: Move) {
 }
 
 pub fn Phrase.pop(edit self) -> Move? { (try @entries.pop()).move }
+
+// Adds all of another phrase's moves. If it fails, some of them may have been added.
+pub fn Phrase.append(edit self, next: Phrase) {
+  claim if succeeds { old @last_stance() == next.first_stance }
+
+  if @last_stance() != next.first_stance {
+    fail Refusal.not_ready(next.first_stance, @last_stance())
+  }
+
+  for entry in next.entries { @push(entry.move) }
+}
+
+// ## Mirroring
+
+pub fn Phrase.mirrored(self) -> Phrase {
+  // The feet are swapped, and nothing else changes.
+  claim result.first_count == @first_count and result.first_stance == @first_stance.mirrored()
+  claim result.entries.size == @entries.size
+  claim every i, entry in @entries { is_on_other_foot(result.entries[i].move, entry.move) }
+
+  Phrase {
+    first_count: @first_count,
+    first_stance: @first_stance.mirrored(),
+    entries: @entries.map(entry => entry.mirrored()),
+  }
+}
+
+fn Entry.mirrored(self) -> Entry {
+  move: Move = match @move {
+    :dance(foot, step) => :dance(foot.other(), step)
+    :rest(length) => :rest(length)
+  }
+
+  Entry { move, leaves: @leaves.mirrored(), ends: @ends }
+}
+
+spec fn is_on_other_foot(image: Move, original: Move) -> Bool {
+  match original {
+    :dance(foot, step) =>
+      image is :dance(new_foot, new_step) and new_foot != foot and new_step == step
+    :rest(_) => image == original
+  }
+}
+
+pub proof fn mirroring_twice_gives_the_original(phrase: Phrase) {
+  claim phrase.mirrored().mirrored() == phrase
+}

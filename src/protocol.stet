@@ -21,10 +21,12 @@ pub type Command =
   | record(phrase: Name, count: Count, stance: Stance)
   | resume(phrase: Name)
   | enter(List<Cue>)
+  | add(phrase: Name)
   | undo
   | done
   | list_phrases
   | show(phrase: Name)
+  | mirror(phrase: Name, image: Name)
   | erase(phrase: Name)
   | quit
 
@@ -43,11 +45,15 @@ pub fn parse(line: Str) -> Command {
       :record(parse_name(name), parse_first_count(words[3..]), parse_stance(stance))
     ["record"] => fail Refusal.usage(record_form)
     ["l" | "r" | "rest", ..] => :enter(words.chunks(2).map(parse_cue))
+    ["add", name] => :add(parse_name(name))
+    ["add", ..] => fail Refusal.usage("add PHRASE")
     ["undo"] => :undo
     ["done"] => :done
     ["phrases"] => :list_phrases
     ["show", name] => :show(parse_name(name))
     ["show", ..] => fail Refusal.usage("show PHRASE")
+    ["mirror", name, "as", image] => :mirror(parse_name(name), parse_name(image))
+    ["mirror", ..] => fail Refusal.usage("mirror PHRASE as NAME")
     ["erase", name] => :erase(parse_name(name))
     ["erase", ..] => fail Refusal.usage("erase PHRASE")
     ["quit"] => :quit

@@ -15,6 +15,7 @@ pub type Refusal =
   | inexact(numerator: u64, denominator: u64)
   | silent
   | misstep(foot: Foot, step: Name, needs: List<Load>, stance: Stance)
+  | not_ready(needed: Stance, stance: Stance)
   | no_such_step(Name)
   | no_such_phrase(Name)
   | name_taken(Name)
@@ -41,6 +42,8 @@ pub fn Refusal.explain(self) -> Text {
       wanted = needs.map(load => need_in_words(foot, load)).join(" or ")
       "stance: {foot.letter} {step} needs {wanted}, but you'd be standing on {stance.label}"
     }
+    :not_ready(needed, stance) =>
+      "stance: that phrase begins on {needed.label}, but you'd be standing on {stance.label}"
     :no_such_step(name) => "missing: you have no step called {name}"
     :no_such_phrase(name) => "missing: you have no phrase called {name}"
     :name_taken(name) => "taken: you already have a phrase called {name}"

@@ -75,3 +75,19 @@ pub fn progress(name: Name, phrase: Phrase) -> Text {
 
   "{name}: on {phrase.last_stance().label} at count {count.spoken()}, {bar}"
 }
+
+// Points out how a phrase that comes in on `entrance` is counted differently than it was recorded.
+pub fn entrance_warnings(name: Name, recorded: Count, entrance: Count) -> List<Text> {
+  var warnings = List<Text>()
+  if entrance.meter != recorded.meter {
+    warnings.push("note: {name} was recorded in {recorded.meter}, and this is in {entrance.meter}")
+  }
+
+  if entrance.offset != recorded.offset {
+    warnings.push(
+      "note: {name} was recorded from count {recorded.spoken()}, and comes in on {entrance.spoken()}"
+    )
+  }
+
+  warnings
+}

@@ -21,6 +21,21 @@ pub data Footwork {
   leaves: Load?,      // This is none if her weight stays where it was.
 }
 
+pub fn Foot.other(self) -> Foot {
+  if self is :left { :right } else { :left }
+}
+
+pub fn Stance.mirrored(self) -> Stance {
+  // Each foot bears what the other one did.
+  claim every foot: Foot { load_on(foot, result) == load_on(foot.other(), self) }
+
+  match self {
+    :left => :right
+    :right => :left
+    :both => :both
+  }
+}
+
 pub table load_on(foot: Foot, stance: Stance) -> Load {
   _      | :both  => :both
   :left  | :left  => :standing

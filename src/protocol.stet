@@ -117,3 +117,13 @@ fn parse_cue(words: [Str]) -> Cue {
     else => fail Refusal.usage(moves_form)
   }
 }
+
+// ## Bridges
+
+// Reads the length of each note, as in "1/3 2/3 rest:1 1".
+pub fn parse_rhythm(words: [Str]) -> Rhythm {
+  Rhythm(words.map(word => Note {
+    length: beats.parse(word.trim_prefix("rest:")),
+    is_rest: word.starts_with("rest:"),
+  }))
+}

@@ -32,6 +32,11 @@ pub fn move_text(move: Move) -> Text {
   }
 }
 
+// Writes a phrase's moves as she would enter them.
+pub fn moves_text(phrase: Phrase) -> Text {
+  phrase.entries.map(entry => move_text(entry.move)).join("  ")
+}
+
 // Writes a line for each move from the one at `first` on, with the count of each of its sounds.
 pub fn counted_moves(phrase: Phrase, first: Size = 0) -> List<Text> {
   rows = phrase.entries[first..].map(entry => counted_row(entry, phrase.first_count))

@@ -1,0 +1,175 @@
+// Finds combinations of steps that sound a rhythm, and lead from one stance to another.
+//
+// A search first works back from the rhythm's end, to learn from where a bridge can still be
+// finished. It then builds bridges from the start, and so never follows a dead end.
+import ./bars { Count }
+import ./beats { Ticks }
+import ./phrases { Entry, Move, Phrase }
+import ./rhythm { Rhythm }
+import ./steps { Step }
+import ./weight { Foot, Stance }
+
+pub data Gap { count: Count, from: Stance, to: Stance, rhythm: Rhythm }
+
+// Returns up to `limit` bridges, with the fewest steps first. Ties go by the vocabulary's order,
+// with the left foot before the right.
+pub fn find(gap: Gap, vocabulary: [Step], limit: Size) -> List<Phrase> {
+  claim every bridge in result { fills(bridge, gap) and uses_only(bridge, vocabulary) }
+
+  deadlines = Deadlines(gap, vocabulary)
+  search = Search { gap, vocabulary, deadlines, limit }
+  var found = List<Phrase>()
+  for steps in 1..=gap.rhythm.onsets.size {
+    search.complete(Phrase(gap.count, gap.from), 0, steps, edit found)
+  }
+
+  found
+}
+
+// ## What a bridge has to be
+
+spec fn fills(bridge: Phrase, gap: Gap) -> Bool {
+  bridge.first_stance == gap.from
+    and bridge.last_stance() == gap.to
+    and bridge.length() == gap.rhythm.length
+    and heard(bridge.entries) == gap.rhythm.onsets
+}
+
+spec fn uses_only(bridge: Phrase, vocabulary: [Step]) -> Bool {
+  every entry in bridge.entries {
+    if entry.move is :dance(_, step) { vocabulary.has(step) }
+  }
+}
+
+// The time of every sound.
+spec fn heard(entries: [Entry]) -> [Int] {
+  last = entries.last() else return []
+  heard(entries[..entries.size - 1]) + sounds_of(last.move, last.ends)
+}
+
+spec fn sounds_of(move: Move, ends: Int) -> [Int] {
+  match move {
+    :dance(_, step) => step.rhythm.onsets.map(onset => ends - step.rhythm.length + onset)
+    :rest(_) => []
+  }
+}
+
+// ## Fitting one step
+
+// Returns when a step has to start, for its sounds to be the rhythm's own from `sound` on. Returns
+// none if they don't line up, or if the step would reach outside the rhythm.
+fn start_time(step: Rhythm, rhythm: Rhythm, sound: Size) -> Ticks? {
+  claim if result is some(starts) {
+    sound + step.onsets.size <= rhythm.onsets.size
+      and every i, onset in step.onsets { starts + onset == rhythm.onsets[sound + i] }
+  }
+
+  if sound + step.onsets.size > rhythm.onsets.size { return none }
+  starts = rhythm.onsets[sound] - step.onsets[0]
+  if starts < 0 or starts + step.length > rhythm.length { return none }
+  for i, onset in step.onsets {
+    if starts + onset != rhythm.onsets[sound + i] { return none }
+  }
+
+  starts
+}
+
+// A place partway through a bridge. `sound` is the first of the rhythm's that is still to come.
+data Place { sound: Size, time: Ticks, stance: Stance }
+
+fn Place.after(self, foot: Foot, step: Step) -> Place? {
+  Place {
+    sound: @sound + step.rhythm.onsets.size,
+    time: @time + step.rhythm.length,
+    stance: try step.footwork.stance_after(foot, @stance),
+  }
+}
+
+// ## Working back from the end
+
+// For each sound, stance and number of steps, the latest time from which that many steps finish a
+// bridge. She can always wait, so any earlier time does too.
+type Deadlines { latest: List<List<List<Ticks?>>> }
+
+fn Deadlines.new(gap: Gap, vocabulary: [Step]) -> Deadlines {
+  sounds = gap.rhythm.onsets.size
+  by_steps: List<Ticks?> = List.filled(sounds + 1, none)
+  var deadlines = Deadlines {
+    latest: List.filled(sounds + 1, List.filled(Stance.all.size, by_steps)),
+  }
+
+  for sound in reverse 0..sounds {
+    for step in vocabulary {
+      time = start_time(step.rhythm, gap.rhythm, sound) else continue
+      for stance in Stance.all { deadlines.consider(gap, Place { sound, time, stance }, step) }
+    }
+  }
+
+  deadlines
+}
+
+fn Deadlines.consider(edit self, gap: Gap, place: Place, step: Step) {
+  for foot in Foot.all {
+    next = place.after(foot, step) else continue
+    for steps in 0..=gap.rhythm.onsets.size - next.sound {
+      if @can_finish(gap, next, steps) and not @can_finish(gap, place, steps + 1) {
+        @latest[place.sound][Int(place.stance)][steps + 1] = place.time
+      }
+    }
+  }
+}
+
+fn Deadlines.can_finish(self, gap: Gap, place: Place, steps: Size) -> Bool {
+  if steps == 0 {
+    return place.sound == gap.rhythm.onsets.size and place.stance == gap.to
+  }
+
+  @latest[place.sound][Int(place.stance)][steps] is some(deadline) and place.time <= deadline
+}
+
+// ## Building from the start
+
+data Search { gap: Gap, vocabulary: [Step], deadlines: Deadlines, limit: Size }
+
+// Adds the bridges that begin with `begun`, and go on from `sound` with exactly this many steps.
+fn Search.complete(self, begun: Phrase, sound: Size, steps: Size, edit found: List<Phrase>) {
+  proved require sound <= @gap.rhythm.onsets.size and begun.first_stance == @gap.from
+  proved require heard(begun.entries) == @gap.rhythm.onsets[..sound]
+  proved require uses_only(begun, @vocabulary)
+  proved require if steps == 0 {
+    sound == @gap.rhythm.onsets.size and begun.last_stance() == @gap.to
+  }
+
+  proved require every bridge in found { fills(bridge, @gap) and uses_only(bridge, @vocabulary) }
+
+  claim every bridge in found { fills(bridge, @gap) and uses_only(bridge, @vocabulary) }
+
+  if steps == 0 { return found.push(rested_until(begun, @gap.rhythm.length)) }
+
+  for step in @vocabulary {
+    time = start_time(step.rhythm, @gap.rhythm, sound) else continue
+    if time < begun.length() { continue }
+    for foot in Foot.all {
+      if found.size >= @limit { return }
+      next = Place { sound, time, stance: begun.last_stance() }.after(foot, step) else continue
+      if not @deadlines.can_finish(@gap, next, steps - 1) { continue }
+      longer = followed_by(rested_until(begun, time), :dance(foot, copy step))
+      @complete(longer, next.sound, steps - 1, edit found)
+    }
+  }
+}
+
+fn rested_until(phrase: Phrase, time: Ticks) -> Phrase {
+  if time == phrase.length() { phrase } else { followed_by(phrase, :rest(time - phrase.length())) }
+}
+
+fn followed_by(phrase: Phrase, move: Move) -> Phrase {
+  claim heard(result.entries) == heard(phrase.entries) + sounds_of(move, result.length())
+
+  var longer = phrase
+  longer.push(move) catch _ {
+    panic("the search only picks moves that can be danced in the gap")
+  }
+
+  longer
+}

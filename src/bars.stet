@@ -30,6 +30,15 @@ pub fn Count.advance(self, time: Ticks) -> (Size, Count) {
 
 pub fn Count.time_to_bar_line(self) -> Ticks { @meter * beat - @offset }
 
+// Returns the time until `next` comes round again, or none if it's in another meter.
+pub fn Count.time_until(self, next: Count) -> Ticks? {
+  claim (result is none) == (next.meter != @meter)
+  claim if result is some(time) { 0 < time <= @meter * beat and @advance(time).1 == next }
+
+  if next.meter != @meter { return none }
+  if next.offset > @offset { next.offset - @offset } else { @time_to_bar_line() + next.offset }
+}
+
 // Names the bar and count that are reached in this much time, as in "2:3&". This count is in bar 1.
 pub fn Count.position_after(self, time: Ticks) -> Text {
   (bar_lines, count) = @advance(time)

@@ -142,6 +142,7 @@ fn Search.complete(self, begun: Phrase, sound: Size, steps: Size, edit found: Li
 
   proved require every bridge in found { fills(bridge, @gap) and uses_only(bridge, @vocabulary) }
 
+  claim terminates
   claim every bridge in found { fills(bridge, @gap) and uses_only(bridge, @vocabulary) }
 
   if steps == 0 { return found.push(rested_until(begun, @gap.rhythm.length)) }

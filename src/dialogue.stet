@@ -1,15 +1,15 @@
-// Carries out each command. A reply is any number of indented lines, and then one that begins with
-// OK.
+// Carries out each command, and returns its reply.
+import ./bridging { Bridging }
 import ./names { Name }
 import ./notebook { database, Notebook }
 import ./phrases { Move, Phrase }
 import ./protocol { Command, Cue }
 import ./refusal { Refusal }
-import ./sheet
+import ./sheet { ok }
 
 // What one connection is in the middle of. A recording has no draft: each line goes straight into
 // the notebook, so a dropped connection loses nothing.
-pub type Mode = browsing | recording(phrase: Name)
+pub type Mode = browsing | recording(phrase: Name) | bridging(Bridging)
 
 pub fn respond(edit mode: Mode, command: Command) -> Text {
   match command {
@@ -45,12 +45,12 @@ pub fn respond(edit mode: Mode, command: Command) -> Text {
       notebook.change(book => book.erase(name))
       ok("erased {name}")
     }
+    :bridge(from, to) => begin_bridging(edit mode, Bridging(from, to))
+    :rhythm(rhythm) => mode.current_bridging().try_rhythm(database.state(), rhythm)
+    :more => mode.current_bridging().show_more()
+    :keep(number, name) => keep(mode.current_bridging(), number, name)
     :quit => ok("goodbye")
   }
-}
-
-fn ok(summary: Str, details: [Text] = []) -> Text {
-  details.map(line => "  {line}\n").join("") + "OK {summary}"
 }
 
 fn show(name: Name, phrase: Phrase) -> Text {
@@ -125,4 +125,27 @@ fn undo(name: Name) -> Text {
   })
 
   ok(sheet.progress(name, phrase), ["took back {sheet.move_text(move)}"])
+}
+
+// ## Bridging
+
+fn begin_bridging(edit mode: Mode, between: Bridging) -> Text {
+  introduction = between.introduce(database.state())
+  mode = :bridging(between)
+  introduction
+}
+
+fn Mode.current_bridging(edit self) -> edit Bridging fails Refusal {
+  if edit self is :bridging(between) { return between }
+  fail Refusal.not_bridging
+}
+
+fn keep(between: Bridging, number: Int, name: Name) -> Text {
+  bridge = notebook.change(book => {
+    chosen = between.choose(book, number)
+    book.add_phrase(name, chosen)
+    chosen
+  })
+
+  show(name, bridge)
 }

@@ -221,3 +221,91 @@ test "none of a phrase is added if all of it won't fit" {
     expect say("done") == "OK a: 4000 beats in 4, from 1:1 on L to 1001:1 on L"
   })
 }
+
+// ## Bridging
+
+// The verse leaves her on L at count 4, and the chorus begins on R at count 1.
+fn record_verse_and_chorus() {
+  define_basics()
+  say_all(["record verse R", "L shuffle L step rest 2", "record chorus R", "L shuffle R hop"])
+}
+
+test "a bridge is offered, kept, and danced between its two phrases" {
+  with_server(() => {
+    record_verse_and_chorus()
+    expect say("bridge verse to chorus") == """
+        verse leaves you on L at count 4
+        chorus begins on R at count 1
+        a gap of 1 beat, or whole bars more, brings it in on its count
+      OK give a rhythm
+      """
+    expect say("rhythm 1/3 1/3 1/3") == """
+        1. R shuffle  R step
+        2. R step  L shuffle
+        3. L hop  L hop  R step
+        4. L hop  R step  R hop
+        5. R step  R hop  R hop
+      OK offers 1 to 5 of 6, filling 1 beat
+      """
+    expect say("more") == "  6. R step  L step  R step\nOK offers 6 to 6 of 6, filling 1 beat"
+    expect say("more").starts_with("ERR empty:")
+    expect say("keep 2 as link") == """
+        1:4      R step     step@4                  on R
+        1:4trip  L shuffle  brush@4trip spank@4let  on R
+      OK link: 1 beat in 4, from 1:4 on L to 2:1 on R
+      """
+    expect say("keep 1 as verse").starts_with("ERR taken:")
+    for number in [0, 7] { expect say("keep {number} as b").starts_with("ERR missing:") }
+
+    say_all(["record routine R", "add verse", "add link"])
+    expect say("add chorus") == "OK routine: on R at count 2, 3 beats left in bar 2"
+  })
+}
+
+test "she's told when a rhythm brings the next phrase in off its count, or has no bridge" {
+  with_server(() => {
+    record_verse_and_chorus()
+    say_all(["record bow both", "bridge verse to chorus"])
+    expect say("rhythm 1/2") == """
+        1. R step  rest 1/6
+        note: chorus was recorded from count 1, and comes in on 4&
+      OK offers 1 to 1 of 1, filling 1/2 beat
+      """
+    expect say("rhythm 1/4") == "OK no bridge: your steps can't sound that rhythm from L"
+    expect say("keep 1 as link").starts_with("ERR missing:")
+
+    say_all(["bridge verse to bow"])
+    expect say("rhythm 1")
+      == "OK no bridge: your steps can sound that rhythm, but land on L or R and not on both"
+  })
+}
+
+test "an offer can't be kept once its phrases or its steps have changed" {
+  change = each(
+    "record verse\nR step rest 11/3",
+    "record verse\nrest 1",
+    "define step free -> standing step:1",
+    "erase chorus\nrecord chorus L",
+  )
+  with_server(() => {
+    record_verse_and_chorus()
+    say_all(["bridge verse to chorus", "rhythm 1"])
+    expect not say(change, on: "upstairs").contains("ERR")
+    expect say("keep 1 as link").starts_with("ERR stale:")
+    say_all(["rhythm 1", "keep 1 as link"])
+  })
+}
+
+test "each mode's commands work only in it, and a refused line doesn't change the mode" {
+  with_server(() => {
+    record_verse_and_chorus()
+    expect say("bridge verse to coda").starts_with("ERR missing:")
+    for line in ["rhythm 1", "more", "keep 1 as b"] { expect say(line).starts_with("ERR mode:") }
+
+    say_all(["rest 1", "bridge verse to chorus"])
+    for line in ["rest 1", "undo", "add verse"] { expect say(line).starts_with("ERR mode:") }
+
+    expect say("done") == "OK done"
+    expect say("rhythm 1").starts_with("ERR mode:")
+  })
+}

@@ -9,6 +9,7 @@ import ./weight { Foot, Footwork, Load, Stance }
 
 const usual_meter = 4
 const record_form = "record NAME STANCE [in METER] [from COUNT]"
+const keep_form = "keep NUMBER as NAME"
 const moves_form = "each move as L STEP, R STEP or rest BEATS"
 
 // A move as she enters it, before its step is looked up.
@@ -28,6 +29,10 @@ pub type Command =
   | show(phrase: Name)
   | mirror(phrase: Name, image: Name)
   | erase(phrase: Name)
+  | bridge(from: Name, to: Name)
+  | rhythm(Rhythm)
+  | more
+  | keep(offer: Int, phrase: Name)
   | quit
 
 pub fn parse(line: Str) -> Command {
@@ -56,6 +61,14 @@ pub fn parse(line: Str) -> Command {
     ["mirror", ..] => fail Refusal.usage("mirror PHRASE as NAME")
     ["erase", name] => :erase(parse_name(name))
     ["erase", ..] => fail Refusal.usage("erase PHRASE")
+    ["bridge", from, "to", to] => :bridge(parse_name(from), parse_name(to))
+    ["bridge", ..] => fail Refusal.usage("bridge PHRASE to PHRASE")
+    ["rhythm"] => fail Refusal.usage("rhythm BEATS ...")
+    ["rhythm", ..] => :rhythm(parse_rhythm(words[1..]))
+    ["more"] => :more
+    ["keep", number, "as", name] =>
+      :keep(number.to_int() else fail Refusal.usage(keep_form), parse_name(name))
+    ["keep", ..] => fail Refusal.usage(keep_form)
     ["quit"] => :quit
     else => fail Refusal.unknown_command
   }

@@ -21,6 +21,10 @@ pub type Refusal =
   | name_taken(Name)
   | not_recording
   | nothing_to_undo
+  | not_bridging
+  | no_more_offers
+  | no_such_offer(Int)
+  | stale_offer
   | over_limit(limit: Int, things: Text)
 
 // The first word is a code for programs, and the rest is for her.
@@ -49,6 +53,10 @@ pub fn Refusal.explain(self) -> Text {
     :name_taken(name) => "taken: you already have a phrase called {name}"
     :not_recording => "mode: you aren't recording, so begin with record"
     :nothing_to_undo => "empty: there's nothing to undo"
+    :not_bridging => "mode: you aren't bridging, so begin with bridge"
+    :no_more_offers => "empty: there are no more offers, so give a rhythm"
+    :no_such_offer(number) => "missing: there's no offer {number}"
+    :stale_offer => "stale: a phrase or a step has changed, so give the rhythm again"
     :over_limit(limit, things) => "limit: there can be at most {limit} {things}"
   }
 }

@@ -7,6 +7,11 @@ import ./phrases { Entry, Move, Phrase }
 import ./steps { Step }
 import ./weight { Footwork, Load }
 
+// A reply is any number of indented lines, and then one that begins with OK.
+pub fn ok(summary: Str, details: [Text] = []) -> Text {
+  details.map(line => "  {line}\n").join("") + "OK {summary}"
+}
+
 // Writes a step as `define` reads it.
 pub fn definition(step: Step) -> Text {
   var line = "{step.name} {footwork_text(step.footwork)}"

@@ -1,0 +1,99 @@
+// Bridge mode: she names two phrases, tries rhythms between them, and keeps an offer that she
+// likes.
+import ./beats
+import ./bridges { Gap }
+import ./names { Name }
+import ./notebook { Notebook }
+import ./phrases { Phrase }
+import ./refusal { Refusal }
+import ./rhythm { Rhythm }
+import ./sheet { ok }
+import ./steps { Step }
+import ./weight { Stance }
+
+const max_offers = 50
+const page_size = 5
+
+pub type Bridging {
+  from: Name,
+  to: Name,
+  offers: List<Phrase> = [],  // These are for her latest rhythm.
+  shown: Size = 0,
+}
+
+pub fn Bridging.new(from: Name, to: Name) -> Bridging { Bridging { from, to } }
+
+// Says what a bridge has to connect.
+pub fn Bridging.introduce(self, book: Notebook) -> Text {
+  previous = book.phrase(@from)
+  next = book.phrase(@to)
+  count = previous.last_count()
+  var lines: List<Text> = [
+    "{@from} leaves you on {previous.last_stance().label} at count {count.spoken()}",
+    "{@to} begins on {next.first_stance.label} at count {next.first_count.spoken()}",
+  ]
+  if count.time_until(next.first_count) is some(time) {
+    lines.push("a gap of {beats.in_words(time)}, or whole bars more, brings it in on its count")
+  }
+
+  ok("give a rhythm", lines)
+}
+
+// Replaces the offers with those for this rhythm, and shows the first few.
+pub fn Bridging.try_rhythm(edit self, book: Notebook, rhythm: Rhythm) -> Text {
+  previous = book.phrase(@from)
+  next = book.phrase(@to)
+  gap = Gap {
+    count: previous.last_count(),
+    from: previous.last_stance(),
+    to: next.first_stance,
+    rhythm,
+  }
+
+  vocabulary = book.vocabulary()
+  @offers = bridges.find(gap, vocabulary, max_offers)
+  @shown = 0
+  if @offers.is_empty() { return ok("no bridge: {why_none(gap, vocabulary)}") }
+
+  (_, entrance) = gap.count.advance(rhythm.length)
+  @show_more(sheet.entrance_warnings(@to, next.first_count, entrance))
+}
+
+fn why_none(gap: Gap, vocabulary: [Step]) -> Text {
+  landings = Stance.all.filter(to => not bridges.find(Gap { ..gap, to }, vocabulary, 1).is_empty())
+  if landings.is_empty() {
+    return "your steps can't sound that rhythm from {gap.from.label}"
+  }
+
+  labels = landings.map(stance => stance.label).join(" or ")
+  "your steps can sound that rhythm, but land on {labels} and not on {gap.to.label}"
+}
+
+pub fn Bridging.show_more(edit self, warnings: [Text] = []) -> Text {
+  first = @shown
+  if first == @offers.size { fail Refusal.no_more_offers }
+  @shown = min(first + page_size, @offers.size)
+  var lines = List<Text>()
+  for i in first..@shown { lines.push("{i + 1}. {sheet.moves_text(@offers[i])}") }
+
+  total = if @offers.size == max_offers { "the shortest {max_offers}" } else { "{@offers.size}" }
+  length = beats.in_words(@offers[first].length())
+  ok("offers {first + 1} to {@shown} of {total}, filling {length}", lines + warnings)
+}
+
+// Returns the offer with this number, counting from 1.
+pub fn Bridging.choose(self, book: Notebook, number: Int) -> Phrase {
+  if number < 1 or number > @offers.size { fail Refusal.no_such_offer(number) }
+  bridge = @offers[number - 1]
+
+  // The notebook may have been changed since the search, by this connection or another.
+  previous = book.phrase(@from)
+  still_connects = bridge.first_stance == previous.last_stance()
+    and bridge.first_count == previous.last_count()
+    and bridge.last_stance() == book.phrase(@to).first_stance
+  vocabulary = book.vocabulary()
+  has_old_step =
+    bridge.entries.any(entry => entry.move is :dance(_, step) and not vocabulary.has(step))
+  if not still_connects or has_old_step { fail Refusal.stale_offer }
+  bridge
+}

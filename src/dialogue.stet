@@ -7,6 +7,8 @@ import ./protocol { Command, Cue }
 import ./refusal { Refusal }
 import ./sheet { ok }
 
+const help: Str = embed "help.txt"
+
 // What one connection is in the middle of. A recording has no draft: each line goes straight into
 // the notebook, so a dropped connection loses nothing.
 pub type Mode = browsing | recording(phrase: Name) | bridging(Bridging)
@@ -49,6 +51,7 @@ pub fn respond(edit mode: Mode, command: Command) -> Text {
     :rhythm(rhythm) => mode.current_bridging().try_rhythm(database.state(), rhythm)
     :more => mode.current_bridging().show_more()
     :keep(number, name) => keep(mode.current_bridging(), number, name)
+    :help => ok("each line is saved as you enter it", help.lines().map(line => copy line))
     :quit => ok("goodbye")
   }
 }

@@ -4,7 +4,7 @@ import server/scenarios { checkpoint, power_loss, send_sigterm, set_disk_fault, 
 
 with scenarios
 
-const greeting = "OK Tap Phrase Notebook\n"
+const greeting = "OK Tap Phrase Notebook. Type help for the commands.\n"
 
 fn with_server(scenario: fn()) { scenarios.run(main, settings: ["--port", "8090"], scenario) }
 
@@ -55,6 +55,22 @@ test "a stranger's first line closes the connection, and a later typing slip doe
 
     reply = write_bytes("studio", "\r\nquit\r\n", 1s)
     expect reply.bytes() == "OK goodbye\n" and reply.is_closed()
+  })
+}
+
+test "the example in the help works" {
+  with_server(() => {
+    (_, some(example)) = say("help").cut_text("For example: ") else panic("there's no example")
+    expect say(example.lines()[0]) == "OK defined flap"
+  })
+}
+
+test "a line that's too long closes the connection, and none of it is run" {
+  with_server(() => {
+    reply = write_bytes("paste", "record a L{" ".repeat(8_192)}\n", 5s)
+    expect reply.bytes().ends_with("ERR limit: a line has at most 8192 bytes\n")
+      and reply.is_closed()
+    expect say("phrases") == "OK 0 phrases"
   })
 }
 

@@ -33,6 +33,7 @@ pub type Command =
   | rhythm(Rhythm)
   | more
   | keep(offer: Int, phrase: Name)
+  | help
   | quit
 
 pub fn parse(line: Str) -> Command {
@@ -69,7 +70,10 @@ pub fn parse(line: Str) -> Command {
     ["keep", number, "as", name] =>
       :keep(number.to_int() else fail Refusal.usage(keep_form), parse_name(name))
     ["keep", ..] => fail Refusal.usage(keep_form)
+    ["help", ..] => :help
     ["quit"] => :quit
+    ["steps" | "undo" | "done" | "phrases" | "more" | "quit", ..] =>
+      fail Refusal.usage("{words[0]} by itself")
     else => fail Refusal.unknown_command
   }
 }

@@ -40,6 +40,10 @@ expect parse("R undo rest 1") == :enter([:dance(:right, "undo"), :rest(beats.bea
 expect parse("R hop L") fails :usage(_)
 expect parse("R hop hop L") fails :usage(_)
 
+expect parse("undo 3") fails :usage("undo by itself")
+expect parse("keep first as a") fails :usage(_)
+expect parse("rhythm rest:1") fails :silent
+
 test "any line is either read or refused" (line: Text) {
   _ = parse(line) catch refusal { expect not refusal.explain().has('\n') }
 }

@@ -30,7 +30,7 @@ pub type Refusal =
 // The first word is a code for programs, and the rest is for her.
 pub fn Refusal.explain(self) -> Text {
   match self {
-    :unknown_command => "unknown: that isn't a command"
+    :unknown_command => "unknown: that isn't a command, so try help"
     :usage(form) => "syntax: write {form}"
     :bad_name => "syntax: a name is 1 to {names.max_size} of a-z, 0-9 and -"
     :bad_footwork =>

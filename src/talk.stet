@@ -15,7 +15,7 @@ pub const options: listener.Options = listener.Options {
 }
 
 pub fn handle_connection(edit connection: listener.Connection) {
-  connection.send("OK Tap Phrase Notebook\n")
+  connection.send("OK Tap Phrase Notebook. Type help for the commands.\n")
   var mode = Mode.browsing, is_first_line = true
   loop {
     connection.mark_idle()  // A shutdown doesn't wait for a connection that is between requests.

@@ -155,6 +155,8 @@ fn Search.complete(self, begun: Phrase, sound: Size, steps: Size, edit found: Li
       next = Place { sound, time, stance: begun.last_stance() }.after(foot, step) else continue
       if not @deadlines.can_finish(@gap, next, steps - 1) { continue }
       longer = followed_by(rested_until(begun, time), :dance(foot, copy step))
+
+      // allow(deep-input): each call takes at least one of a rhythm's 64 sounds.
       @complete(longer, next.sound, steps - 1, edit found)
     }
   }

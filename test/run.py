@@ -1,0 +1,112 @@
+#!/usr/bin/env python3
+"""Tries the built server at its largest sizes, with many clients, and across a kill."""
+import contextlib
+import os
+import socket
+import subprocess
+import time
+from concurrent.futures import ThreadPoolExecutor
+
+PORT = int(os.environ["PORT"])
+SOUND = "s" * 40
+
+
+@contextlib.contextmanager
+def running_server():
+    server = subprocess.Popen([os.environ["PROGRAM"], "--port", str(PORT)], stdout=subprocess.PIPE)
+    try:
+        assert server.stdout.readline().startswith(b"listening")
+        yield server
+    finally:
+        server.kill()
+        server.wait()
+
+
+class Client:
+    def __init__(self):
+        self.socket = socket.create_connection(("127.0.0.1", PORT), timeout=60)
+        self.lines = self.socket.makefile("r")
+        self.read_reply()
+
+    def read_reply(self):
+        reply = [self.lines.readline()]
+        while reply[-1].startswith("  "):
+            reply.append(self.lines.readline())
+        return reply
+
+    def say(self, line, expected="OK"):
+        self.socket.sendall(f"{line}\n".encode())
+        reply = self.read_reply()
+        assert reply[-1].startswith(expected), f"{line[:60]} gave {reply[-1]!r}"
+        return reply
+
+
+def a_web_page_runs_nothing():
+    browser = Client()
+    with contextlib.suppress(ConnectionError):
+        browser.socket.sendall(b"POST / HTTP/1.1\r\nHost: a\r\n\r\nrecord posted L\n")
+        browser.lines.read()
+    Client().say("show posted", "ERR missing")
+
+
+def largest_phrase():
+    client = Client()
+    client.say(f"define {SOUND} any -> same {SOUND}:30/31")
+    client.say("record part L")
+    client.say(f"R {SOUND} " * 125)
+    client.say("record long L")
+    for _ in range(40):
+        client.say("add part")
+    client.say("rest 1", "ERR limit")
+    client.say("undo")
+    client.say(f"L {SOUND}")
+    client.say("mirror long as image")
+    assert client.say("mirror image as again")[:-1] == client.say("show long")[:-1]
+    client.say(f"forget {SOUND}")
+
+
+def largest_searches():
+    """Every step fits everywhere: first with the most sounds, and then with the most choices."""
+    client = Client()
+    client.say("bridge long to image")
+    for sounds in [64, 1]:
+        for i in range(1000):
+            client.say(f"define {i:040} any -> standing" + f" {SOUND}:1/3" * sounds)
+        client.say("define extra any -> same tap:1", "ERR limit")
+        client.say("steps", "OK 1,000 steps")
+        client.say("rhythm" + " 1/3" * 64, "OK offers 1 to 5 of the shortest 50")
+        client.say(f"keep 50 as bridge-{sounds}")
+    client.say("rhythm" + " 78" * 63 + " 86", "OK offers 1 to 5 of the shortest 50, filling 5000")
+
+
+def many_clients_fill_the_notebook():
+    client = Client()
+    room = 10_000 - len(client.say("phrases")[:-1])
+
+    def record_share(first):
+        writer = Client()
+        for i in range(first, room, 20):
+            writer.say(f"record {i:040} both")
+
+    with ThreadPoolExecutor(20) as pool:
+        list(pool.map(record_share, range(20)))
+    client.say("record extra L", "ERR limit")
+
+
+with running_server():
+    for check in [
+        a_web_page_runs_nothing,
+        largest_phrase,
+        largest_searches,
+        many_clients_fill_the_notebook,
+    ]:
+        began = time.monotonic()
+        check()
+        print(f"{check.__name__}: {time.monotonic() - began:.1f} s")
+
+with running_server() as restarted:
+    reader = Client()
+    reader.say("phrases", "OK 10,000 phrases")
+    assert len(reader.say("show long")) == 5001
+    restarted.terminate()
+    assert restarted.wait(20) == 0

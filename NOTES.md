@@ -21,3 +21,20 @@
 4. Triplets and other fractions are never rounded.
 5. Mirroring a phrase swaps my feet and nothing else, and doing it twice gives back the original.
 6. What the notebook has accepted is never lost, and a line that it refuses changes nothing.
+
+## Other rules
+- Standing on both feet, neither foot is free, and neither has all her weight.
+- A line with several moves is kept whole or not at all, and so is an `add`.
+- `add` copies a phrase's moves, so later changes to that phrase don't follow, and `undo` takes them
+  back one at a time. It's refused unless she's in the stance that the phrase was recorded from. If
+  the meter or the count differs, she's only told.
+- A phrase has one meter, and needn't end on a bar line. The bar that it begins in is bar 1.
+- A new phrase never replaces one of the same name. A new definition of a step does.
+- Offers with equally few steps go by their steps' names, with L before R. Rests aren't counted.
+- An offer can't be kept if one of its steps has been changed or forgotten since the search, or if
+  it no longer connects its two phrases.
+- Each connection has its own mode. `record` and `bridge` switch it without a `done`, and the
+  commands that belong to neither mode work in both. Several connections may record the same phrase.
+- A blank line gets no reply. A connection is closed after four silent hours, after a line that's
+  too long, or if its first line isn't a command.
+- `ERR storage` is the one error after which a line may have been saved all the same.

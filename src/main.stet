@@ -1,6 +1,6 @@
 // tap-notebook --port N [--data DIR]
 //
-// A tap dancer's notebook, kept through a dialogue of text lines. README.md lists the commands.
+// A tap dancer's notebook, kept through a dialogue of text lines. help.txt lists the commands.
 import cli
 import net
 import system

@@ -91,8 +91,9 @@ to 5,000 sounds and rests, and each lasts up to 5,000 beats. A line has up to 8,
 - Every bridge that the search returns starts and ends on the stances that it was asked for, lasts
   exactly as long as the rhythm, has just the rhythm's sounds at just their times, and uses only the
   steps that it was given.
-- A fraction is kept exactly or refused, and never refused for splitting the beat into 32 parts or
-  fewer. A rhythm lasts the sum of its notes, and no time is lost in working out a bar and a count.
+- A fraction is kept exactly or refused, and never refused for splitting the beat into 36 parts or
+  fewer, or into 48, 64 or 128. A rhythm lasts the sum of its notes, and no time is lost in working
+  out a bar and a count.
 - Mirroring puts every step on the other foot and keeps the timing. Doing it twice gives back the
   original.
 

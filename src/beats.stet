@@ -17,8 +17,11 @@ pub fn from_fraction(numerator: u64, denominator: u64) -> Ticks {
   // A fraction is kept exactly or refused, and never rounded.
   claim if succeeds { result * denominator == numerator * beat }
 
-  // Any division of the beat into 32 parts or fewer is accepted.
-  claim if denominator <= 32 and numerator <= 5_000 * denominator { succeeds }
+  // Any division of the beat into 36 parts or fewer is accepted, and so are 48, 64 and 128.
+  claim if (denominator <= 36 or denominator is 48 | 64 | 128)
+      and numerator <= 5_000 * denominator {
+    succeeds
+  }
 
   scaled = i128(numerator) * beat
   if scaled % denominator != 0 { fail Refusal.inexact(numerator, denominator) }

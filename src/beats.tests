@@ -1,6 +1,10 @@
 test "the equal parts of a beat add up to one beat" {
-  parts = each(1..33)
-  expect parse("1/{parts}") * parts == parse("1")
+  for parts in List.filled_by(36, i => i + 1) + [48, 64, 128] {
+    expect parse("1/{parts}") * parts == parse("1")
+    for count in 1..=2 * parts {
+      expect parse("{count}/{parts}") == count * parse("1/{parts}")
+    }
+  }
 }
 
 expect parse("1/3") + parse("1/6") == parse("1/2")

@@ -47,3 +47,42 @@ expect parse("rhythm rest:1") fails :silent
 test "any line is either read or refused" (line: Text) {
   _ = parse(line) catch refusal { expect not refusal.explain().has('\n') }
 }
+
+// ## From her words to the times of sounds
+
+type Numerator = Int where 1 <= it <= 40
+type Denominator = Int where 1 <= it <= 36
+data WrittenNote { numerator: Numerator, denominator: Denominator, is_rest: Bool }
+type WrittenNotes = List<WrittenNote> where it.size <= 64
+
+test "a rhythm and a step sound at the times that her notes give" (notes: WrittenNotes) {
+  var rhythm_line = "rhythm", step_line = "define x any -> same"
+  var times = List<Int>(), sounds = List<Text>(), now = 0
+  for i, note in notes {
+    length = "{note.numerator}/{note.denominator}"
+    if note.is_rest {
+      rhythm_line.add(" rest:{length}")
+      step_line.add(" rest:{length}")
+    } else {
+      rhythm_line.add(" {length}")
+      step_line.add(" tap{i}:{length}")
+      times.push(now)
+      sounds.push("tap{i}")
+    }
+
+    now += beats.beat / note.denominator * note.numerator
+  }
+
+  if times.is_empty() {
+    expect parse("{rhythm_line} rest:1") fails :silent
+    return
+  }
+
+  expect parse(rhythm_line) is :rhythm(heard) and heard.onsets == times and heard.length == now
+  :define(step) = parse(step_line) else panic("that's another command")
+  expect step.rhythm.onsets == times and step.rhythm.length == now and step.sounds == sounds
+  expect fixtures.step(sheet.definition(step)) == step
+}
+
+expect parse("rhythm{" 1/8".repeat(64)}") succeeds
+expect parse("rhythm{" 1/8".repeat(65)}") fails :over_limit(64, _)

@@ -19,10 +19,18 @@ pub type Rhythm {
 pub Rhythm is store.Row
 
 pub fn Rhythm.new(notes: [Note]) -> Rhythm {
-  claim if succeeds { result.length == notes.sum(note => note.length) }
+  claim if succeeds {
+    result.length == duration(notes) and result.onsets == sound_times(notes)
+  }
+
+  // It's only refused if it's silent, or over a limit.
+  claim succeeds
+    == (1 <= notes.count(note => not note.is_rest) <= 64 and duration(notes) <= 5_000 * beats.beat)
 
   var onsets = List<Ticks>(), length: Ticks = 0
-  for note in notes {
+  for i, note in notes {
+    invariant length == duration(notes[..i]) and onsets == sound_times(notes[..i])
+
     if not note.is_rest { onsets.push(length) }
     length = beats.add(length, note.length)
   }
@@ -33,6 +41,17 @@ pub fn Rhythm.new(notes: [Note]) -> Rhythm {
   }
 
   Rhythm { onsets, length }
+}
+
+spec fn duration(notes: [Note]) -> Int { notes.sum(note => note.length) }
+
+// Each note that isn't a rest is heard once, just as the notes before it have run out.
+spec fn sound_times(notes: [Note]) -> [Int] {
+  claim result.size == notes.count(note => not note.is_rest)
+
+  last = notes.last() else return []
+  earlier = notes[..notes.size - 1]
+  if last.is_rest { sound_times(earlier) } else { sound_times(earlier) + [duration(earlier)] }
 }
 
 // The time from one sound to the next, or from the last sound to the end.

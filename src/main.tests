@@ -219,6 +219,16 @@ test "a phrase can be added to a recording only from the stance that it begins o
   })
 }
 
+test "an added phrase keeps its own feet, even where either foot would do" {
+  foot = each("L", "R")
+  with_server(() => {
+    define_basics()
+    say_all(["record a both", "{foot} step rest 1", "record routine both"])
+    expect say("add a") == "OK routine: on {foot} at count 2trip, 2 2/3 beats left in bar 1"
+    expect say("show routine").replace("routine", "a") == say("show a")
+  })
+}
+
 test "she's told when an added phrase is counted differently than it was recorded" {
   with_server(() => {
     say_all(["record a L in 3 from 3&", "rest 1", "record routine L"])

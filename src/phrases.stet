@@ -62,6 +62,15 @@ pub fn Phrase.length(self) -> Ticks { @entries.last()?.ends else 0 }
 // The count on which whatever comes next would begin.
 pub fn Phrase.last_count(self) -> Count { @first_count.advance(@length()).1 }
 
+pub spec fn Phrase.moves(self) -> [Move] { @entries.map(entry => entry.move) }
+
+// The number of sounds and rests.
+pub spec fn Phrase.notes(self) -> Int { @entries.sum(entry => entry.move.note_count()) }
+
+spec fn is_within_limits(length: Int, notes: Int) -> Bool {
+  length <= 5_000 * beats.beat and notes <= 5_000
+}
+
 pub fn Phrase.push(edit self, move: Move) {
   claim @first_stance == old @first_stance and @first_count == old @first_count
   claim if fails { @entries == old @entries }
@@ -73,6 +82,11 @@ pub fn Phrase.push(edit self, move: Move) {
   claim (fails Refusal(:misstep(_, _, _, _)))
     == (move is :dance(foot, step)
       and not step.footwork.needs.has(weight.load_on(foot, old @last_stance())))
+
+  // Otherwise it's accepted, if the phrase has room for it.
+  claim if not (fails Refusal(:misstep(_, _, _, _))) {
+    succeeds == is_within_limits(old @length() + move.length(), old @notes() + move.note_count())
+  }
 
   stance = @last_stance()
   leaves = match move {
@@ -89,17 +103,51 @@ pub fn Phrase.push(edit self, move: Move) {
   @entries.push(Entry { move, leaves, ends })
 }
 
-pub fn Phrase.pop(edit self) -> Move? { (try @entries.pop()).move }
+pub fn Phrase.pop(edit self) -> Move? {
+  // It takes back the last move, and nothing else.
+  claim @first_stance == old @first_stance and @first_count == old @first_count
+  claim (result is none) == (old @entries).is_empty()
+  claim old @moves() == @moves() + if result is some(move) { [move] } else { [] }
+
+  (try @entries.pop()).move
+}
 
 // Adds all of another phrase's moves. If it fails, some of them may have been added.
 pub fn Phrase.append(edit self, next: Phrase) {
+  claim @first_stance == old @first_stance and @first_count == old @first_count
+
+  // The added moves are that phrase's own, and leave her where it does.
+  claim if succeeds { @moves() == old @moves() + next.moves() }
+  claim if succeeds { @last_stance() == next.last_stance() }
+  claim if succeeds { @length() == old @length() + next.length() }
+
+  // She has to be in the stance that it begins from, and then it's accepted if there's room.
   claim if succeeds { old @last_stance() == next.first_stance }
+  claim if old @last_stance() == next.first_stance
+      and is_within_limits(old @length() + next.length(), old @notes() + next.notes()) {
+    succeeds
+  }
 
   if @last_stance() != next.first_stance {
     fail Refusal.not_ready(next.first_stance, @last_stance())
   }
 
-  for entry in next.entries { @push(entry.move) }
+  for i, entry in next.entries {
+    invariant @moves() == old @moves() + next.moves()[..i]
+    invariant @last_stance() == if i == 0 { next.first_stance } else { next.entries[i - 1].leaves }
+    invariant @length() == old @length() + if i == 0 { 0 } else { next.entries[i - 1].ends }
+    invariant @notes() == old @notes() + next.entries[..i].sum(added => added.move.note_count())
+
+    proof ends_in_order(next, i, next.entries.size - 1)
+    @push(entry.move)
+  }
+}
+
+proof fn ends_in_order(phrase: Phrase, earlier: Size, later: Size) {
+  require earlier <= later < phrase.entries.size
+  claim phrase.entries[earlier].ends <= phrase.entries[later].ends
+
+  if earlier < later { ends_in_order(phrase, earlier, later - 1) }
 }
 
 // ## Mirroring

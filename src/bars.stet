@@ -28,6 +28,11 @@ pub fn Count.advance(self, time: Ticks) -> (Size, Count) {
   ((@offset + time) / bar, Count { meter: @meter, offset: (@offset + time) % bar })
 }
 
+// Whether `later` is the count that's reached in this much time.
+pub spec fn Count.reaches(self, later: Count, time: Int) -> Bool {
+  later.meter == @meter and later.offset == (@offset + time) % (@meter * beat)
+}
+
 pub fn Count.time_to_bar_line(self) -> Ticks { @meter * beat - @offset }
 
 // Returns the time until `next` comes round again, or none if it's in another meter.

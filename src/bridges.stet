@@ -4,7 +4,7 @@
 // finished. It then builds bridges from the start, and so never follows a dead end.
 import ./bars { Count }
 import ./beats { Ticks }
-import ./phrases { Entry, Move, Phrase }
+import ./phrases { Entry, Move, Phrase, sounds_of }
 import ./rhythm { Rhythm }
 import ./steps { Step }
 import ./weight { Foot, Stance }
@@ -45,13 +45,6 @@ spec fn uses_only(bridge: Phrase, vocabulary: [Step]) -> Bool {
 spec fn heard(entries: [Entry]) -> [Int] {
   last = entries.last() else return []
   heard(entries[..entries.size - 1]) + sounds_of(last.move, last.ends)
-}
-
-spec fn sounds_of(move: Move, ends: Int) -> [Int] {
-  match move {
-    :dance(_, step) => step.rhythm.onsets.map(onset => ends - step.rhythm.length + onset)
-    :rest(_) => []
-  }
 }
 
 // ## Fitting one step

@@ -107,6 +107,21 @@ test "moves are counted against the bar as they're entered" {
   })
 }
 
+test "a step's sounds are counted after its silences, and on across a bar line" {
+  with_server(() => {
+    say_all([
+      "define jump any -> both rest:1/2 land:1/2",
+      "define wing any -> standing rest:1/4 scrape:1/2 rest:1/4 brush:1/5 land:4/5",
+      "record a L in 2",
+    ])
+    expect say("L jump R wing") == """
+        1:1  L jump  land@1&                       on both
+        1:2  R wing  scrape@2e brush@1 land@1+1/5  on R
+      OK a: on R at count 2, 1 beat left in bar 2
+      """
+  })
+}
+
 test "a step on the foot that she's standing on is caught, and none of its line is kept" {
   with_server(() => {
     define_basics()

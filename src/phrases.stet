@@ -25,6 +25,14 @@ fn Move.note_count(self) -> Size {
   }
 }
 
+// The time of each sound of a move that ends at this time.
+pub spec fn sounds_of(move: Move, ends: Int) -> [Int] {
+  match move {
+    :dance(_, step) => step.rhythm.onsets.map(onset => ends - step.rhythm.length + onset)
+    :rest(_) => []
+  }
+}
+
 // A move, with the stance that it leaves and the time from the phrase's start at which it ends.
 pub data Entry { move: Move, leaves: Stance, ends: Ticks }
 
@@ -60,7 +68,19 @@ pub fn Phrase.last_stance(self) -> Stance { @entries.last()?.leaves else @first_
 pub fn Phrase.length(self) -> Ticks { @entries.last()?.ends else 0 }
 
 // The count on which whatever comes next would begin.
-pub fn Phrase.last_count(self) -> Count { @first_count.advance(@length()).1 }
+pub fn Phrase.last_count(self) -> Count {
+  claim @first_count.reaches(result, @length())
+
+  @first_count.advance(@length()).1
+}
+
+pub proof fn a_phrase_lasts_the_sum_of_its_moves(phrase: Phrase) {
+  claim phrase.length() == phrase.entries.sum(entry => entry.move.length())
+
+  prove every i, entry in phrase.entries {
+    entry.ends == phrase.entries[..i + 1].sum(earlier => earlier.move.length())
+  }
+}
 
 pub spec fn Phrase.moves(self) -> [Move] { @entries.map(entry => entry.move) }
 

@@ -3,7 +3,7 @@ import unicode
 import ./bars { Count }
 import ./beats
 import ./names { Name }
-import ./phrases { Entry, Move, Phrase }
+import ./phrases { Entry, Move, Phrase, sounds_of }
 import ./steps { Step }
 import ./weight { Footwork, Load }
 
@@ -50,21 +50,32 @@ pub fn counted_moves(phrase: Phrase, first: Size = 0) -> List<Text> {
 }
 
 fn counted_row(entry: Entry, first_count: Count) -> List<Text> {
-  starts = entry.ends - entry.move.length()
-  var sounds = List<Text>()
-  if entry.move is :dance(_, step) {
-    for i, sound in step.sounds {
-      (_, count) = first_count.advance(starts + step.rhythm.onsets[i])
-      sounds.push("{sound}@{count.spoken()}")
-    }
-  }
-
+  sounds = counted_sounds(entry, first_count).map(((sound, count)) => "{sound}@{count.spoken()}")
   [
-    first_count.position_after(starts),
+    first_count.position_after(entry.ends - entry.move.length()),
     move_text(entry.move),
     sounds.join(" "),
     "on {entry.leaves.label}",
   ]
+}
+
+fn counted_sounds(entry: Entry, first_count: Count) -> List<(Name, Count)> {
+  // Each sound has its own name, and the count on which it's heard.
+  claim result.size == sounds_of(entry.move, entry.ends).size
+  claim every i, time in sounds_of(entry.move, entry.ends) {
+    first_count.reaches(result[i].1, time)
+  }
+
+  claim if entry.move is :dance(_, step) {
+    every i, sound in step.sounds { result[i].0 == sound }
+  }
+
+  :dance(_, step) = entry.move else return []
+  starts = entry.ends - step.rhythm.length
+  List.filled_by(
+    step.sounds.size,
+    i => (step.sounds[i], first_count.advance(starts + step.rhythm.onsets[i]).1),
+  )
 }
 
 pub fn summary(name: Name, phrase: Phrase) -> Text {

@@ -41,10 +41,17 @@ pub fn change<T: Copy + Owned>(write: pure fn(edit Notebook) -> T fails Refusal 
   }
 }
 
+pub spec fn Notebook.saved_step(self, name: Name) -> Step? { @steps.row(name) }
+
+pub spec fn Notebook.saved_phrase(self, name: Name) -> Phrase? { @phrases.row(name) }
+
 // ## Steps
 
 // Returns whether this replaced an earlier definition.
 pub fn Notebook.define(edit self, step: Step) -> Bool {
+  claim if succeeds { @saved_step(step.name) == step }
+  claim @steps.differs_only_at(old @steps, step.name) and identical(@phrases, old @phrases)
+
   is_known = @steps.has(step.name)
   if not is_known and @steps.size() >= max_steps { fail Refusal.over_limit(max_steps, "steps") }
   @steps.put(step.name, step)
@@ -52,20 +59,38 @@ pub fn Notebook.define(edit self, step: Step) -> Bool {
 }
 
 pub fn Notebook.forget(edit self, name: Name) {
+  claim @saved_step(name) is none
+  claim @steps.differs_only_at(old @steps, name) and identical(@phrases, old @phrases)
+
   if not @steps.has(name) { fail Refusal.no_such_step(name) }
   @steps.remove(name)
 }
 
 // The steps are in order of their names.
-pub fn Notebook.vocabulary(self) -> List<Step> { @steps.all().values() }
+pub fn Notebook.vocabulary(self) -> List<Step> {
+  // It has every step that's saved, and no others.
+  claim every name: Name {
+    if @saved_step(name) is some(step) { result.has(step) }
+  }
+
+  claim every step in result {
+    any name: Name { @saved_step(name) == step }
+  }
+
+  @steps.all().values()
+}
 
 pub fn Notebook.step(self, name: Name) -> Step {
+  claim if @saved_step(name) is some(step) { succeeds and result == step } else { fails }
+
   @steps.get(name) else fail Refusal.no_such_step(name)
 }
 
 // ## Phrases
 
 pub fn Notebook.phrase(self, name: Name) -> Phrase {
+  claim if @saved_phrase(name) is some(phrase) { succeeds and result == phrase } else { fails }
+
   @phrases.get(name) else fail Refusal.no_such_phrase(name)
 }
 
@@ -73,6 +98,13 @@ pub fn Notebook.all_phrases(self) -> store.Iter<Name, Phrase> { @phrases.all() }
 
 // A new phrase never takes the place of one that she has.
 pub fn Notebook.add_phrase(edit self, name: Name, phrase: Phrase) {
+  claim if succeeds {
+    old @saved_phrase(name) is none and @saved_phrase(name) == phrase
+  }
+
+  claim if fails { identical(self, old self) }
+  claim @phrases.differs_only_at(old @phrases, name) and identical(@steps, old @steps)
+
   if @phrases.has(name) { fail Refusal.name_taken(name) }
   if @phrases.size() >= max_phrases { fail Refusal.over_limit(max_phrases, "phrases") }
   @phrases.insert(name, phrase)
@@ -84,6 +116,9 @@ pub fn Notebook.phrase_to_edit(edit self, name: Name) -> edit Phrase fails Refus
 }
 
 pub fn Notebook.erase(edit self, name: Name) {
+  claim @saved_phrase(name) is none
+  claim @phrases.differs_only_at(old @phrases, name) and identical(@steps, old @steps)
+
   if not @phrases.has(name) { fail Refusal.no_such_phrase(name) }
   @phrases.remove(name)
 }

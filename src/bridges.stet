@@ -28,14 +28,18 @@ pub fn find(gap: Gap, vocabulary: [Step], limit: Size) -> List<Phrase> {
 
 // ## What a bridge has to be
 
-spec fn fills(bridge: Phrase, gap: Gap) -> Bool {
-  bridge.first_stance == gap.from
+pub spec fn fills(bridge: Phrase, gap: Gap) -> Bool {
+  bridge.first_count == gap.count
+    and bridge.first_stance == gap.from
     and bridge.last_stance() == gap.to
-    and bridge.length() == gap.rhythm.length
-    and heard(bridge.entries) == gap.rhythm.onsets
+    and sounds_just(bridge, gap.rhythm)
 }
 
-spec fn uses_only(bridge: Phrase, vocabulary: [Step]) -> Bool {
+pub spec fn sounds_just(bridge: Phrase, rhythm: Rhythm) -> Bool {
+  bridge.length() == rhythm.length and heard(bridge.entries) == rhythm.onsets
+}
+
+pub spec fn uses_only(bridge: Phrase, vocabulary: [Step]) -> Bool {
   every entry in bridge.entries {
     if entry.move is :dance(_, step) { vocabulary.has(step) }
   }
@@ -126,7 +130,8 @@ data Search { gap: Gap, vocabulary: [Step], deadlines: Deadlines, limit: Size }
 
 // Adds the bridges that begin with `begun`, and go on from `sound` with exactly this many steps.
 fn Search.complete(self, begun: Phrase, sound: Size, steps: Size, edit found: List<Phrase>) {
-  proved require sound <= @gap.rhythm.onsets.size and begun.first_stance == @gap.from
+  proved require sound <= @gap.rhythm.onsets.size
+  proved require begun.first_count == @gap.count and begun.first_stance == @gap.from
   proved require heard(begun.entries) == @gap.rhythm.onsets[..sound]
   proved require uses_only(begun, @vocabulary)
   proved require if steps == 0 {

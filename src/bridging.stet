@@ -23,6 +23,24 @@ pub type Bridging {
 
 pub fn Bridging.new(from: Name, to: Name) -> Bridging { Bridging { from, to } }
 
+// A bridge begins on the count and the stance that one phrase ends on, and lands ready for the
+// next.
+spec fn Bridging.is_connected_by(self, bridge: Phrase, book: Notebook) -> Bool {
+  book.saved_phrase(@from) is some(previous)
+    and book.saved_phrase(@to) is some(next)
+    and previous.first_count.reaches(bridge.first_count, previous.length())
+    and bridge.first_stance == previous.last_stance()
+    and bridge.last_stance() == next.first_stance
+}
+
+spec fn uses_her_steps(bridge: Phrase, book: Notebook) -> Bool {
+  every entry in bridge.entries {
+    if entry.move is :dance(_, step) {
+      any name: Name { book.saved_step(name) == step }
+    }
+  }
+}
+
 // Says what a bridge has to connect.
 pub fn Bridging.introduce(self, book: Notebook) -> Text {
   previous = book.phrase(@from)
@@ -41,6 +59,16 @@ pub fn Bridging.introduce(self, book: Notebook) -> Text {
 
 // Replaces the offers with those for this rhythm, and shows the first few.
 pub fn Bridging.try_rhythm(edit self, book: Notebook, rhythm: Rhythm) -> Text {
+  claim if fails { self == old self }
+  claim @from == old @from and @to == old @to
+  claim if succeeds {
+    every offer in @offers {
+      @is_connected_by(offer, book)
+        and bridges.sounds_just(offer, rhythm)
+        and uses_her_steps(offer, book)
+    }
+  }
+
   previous = book.phrase(@from)
   next = book.phrase(@to)
   gap = Gap {
@@ -70,6 +98,9 @@ fn why_none(gap: Gap, vocabulary: [Step]) -> Text {
 }
 
 pub fn Bridging.show_more(edit self, warnings: [Text] = []) -> Text {
+  claim self == Bridging { ..old self, shown: @shown }
+  claim if fails { @shown == old @shown }
+
   first = @shown
   if first == @offers.size { fail Refusal.no_more_offers }
   @shown = min(first + page_size, @offers.size)
@@ -83,6 +114,13 @@ pub fn Bridging.show_more(edit self, warnings: [Text] = []) -> Text {
 
 // Returns the offer with this number, counting from 1.
 pub fn Bridging.choose(self, book: Notebook, number: Int) -> Phrase {
+  claim if succeeds { @offers.get(number - 1) == result }
+
+  // An offer can be kept exactly when it's still right for the notebook as it is now.
+  claim if @offers.get(number - 1) is some(offer) {
+    succeeds == (@is_connected_by(offer, book) and uses_her_steps(offer, book))
+  }
+
   if number < 1 or number > @offers.size { fail Refusal.no_such_offer(number) }
   bridge = @offers[number - 1]
 

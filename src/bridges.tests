@@ -42,6 +42,13 @@ expect offers(:left, :both, "rest:1/2 1/2") == ["L jump", "R jump"]
 expect offers(:left, :both, "1") == []
 expect offers(:left, :both, "2/3 1") == []
 
+test "a step is offered for its own rhythm, however many sounds it has" {
+  sounds = each(1..65)
+  roll = fixtures.step("roll free -> standing{" tap:1/4".repeat(sounds)}")
+  expect find(gap_of(:left, :right, "1/4 ".repeat(sounds)), [roll], 5).map(sheet.moves_text)
+    == ["R roll"]
+}
+
 test "a search doesn't try each of the 2^64 combinations that land wrongly" {
   expect offers(:left, :both, "1/3 ".repeat(64)) == []
   expect offers(:left, :right, "1/3 ".repeat(64)).size == 100
@@ -49,32 +56,31 @@ test "a search doesn't try each of the 2^64 combinations that land wrongly" {
 
 // ## A slow, plain search to compare with
 
-// It sees time as a row of sixths of a beat, with an x for each sound, as in "x.x...".
-const cell = beats.beat / 6
-
-fn picture(rhythm: Rhythm) -> Text {
+// It sees time as a row of equal parts of a beat, with an x for each sound, as in "x.x...".
+fn picture(rhythm: Rhythm, parts: Int) -> Text {
+  cell = beats.beat / parts
   List
     .filled_by(rhythm.length / cell, i => if rhythm.onsets.has(i * cell) { "x" } else { "." })
     .join("")
 }
 
 // Lists every way to dance the picture, as the feet and the names of its steps.
-fn all_ways(left: Str, from: Stance, to: Stance, vocabulary: [Step]) -> List<Text> {
+fn all_ways(left: Str, from: Stance, to: Stance, pictured: [(Text, Step)]) -> List<Text> {
   if left.is_empty() {
     return if from == to { [""] } else { [] }
   }
 
   var ways: List<Text> = if left.starts_with(".") {
-    all_ways(left[1..], from, to, vocabulary)
+    all_ways(left[1..], from, to, pictured)
   } else {
     []
   }
 
-  for step in vocabulary {
-    rest = left.strip_prefix(picture(step.rhythm)) else continue
+  for (pattern, step) in pictured {
+    rest = left.strip_prefix(pattern) else continue
     for foot in Foot.all {
       stance = step.footwork.stance_after(foot, from) else continue
-      for way in all_ways(rest, stance, to, vocabulary) {
+      for way in all_ways(rest, stance, to, pictured) {
         ways.push("{step.name}{foot.letter} {way}")
       }
     }
@@ -90,6 +96,18 @@ fn way_of(bridge: Phrase) -> Text {
   }
 
   way
+}
+
+// Returns whether there's a bridge.
+fn compare_searches(gap: Gap, vocabulary: [Step], parts: Int) -> Bool {
+  pictured = vocabulary.map(step => (picture(step.rhythm, parts), copy step))
+  ways = all_ways(picture(gap.rhythm, parts), gap.from, gap.to, pictured)
+  expected = ways.sorted_by(way => (way.size, way[..]))
+  for limit in [3, 100_000] {
+    expect find(gap, vocabulary, limit).map(way_of) == expected.first_items(limit)
+  }
+
+  not ways.is_empty()
 }
 
 fn pick(edit rng: random.Rng, choices: [Str]) -> Text { choices[rng.below(choices.size)] }
@@ -110,14 +128,41 @@ test "the search finds just what trying everything finds, shortest first" {
       List.filled_by(1 + rng.below(4), _ => pick(edit rng, ["1/6", "1/3", "1/2", "rest:1/6 1/3"]))
     gap = gap_of(Stance.all[rng.below(3)], Stance.all[rng.below(3)], notes.join(" "))
 
-    ways = all_ways(picture(gap.rhythm), gap.from, gap.to, vocabulary)
-    expected = ways.sorted_by(way => (way.size, way[..]))
-    for limit in [3, 100_000] {
-      expect find(gap, vocabulary, limit).map(way_of) == expected.first_items(limit)
-    }
-
-    if not ways.is_empty() { solvable += 1 }
+    if compare_searches(gap, vocabulary, parts: 6) { solvable += 1 }
   }
 
   expect 150 <= solvable <= 450
+}
+
+// Long random steps would never fit a random rhythm, so these are cut out of the rhythm itself.
+// Leaving out the shortest ones keeps the ways few enough to try.
+fn steps_cut_from(edit rng: random.Rng, pattern: Str, parts: Int) -> List<Step> {
+  var vocabulary = List<Step>()
+  for _ in 0..3 {
+    cuts = (List.filled_by(rng.below(3), _ => rng.below(pattern.size)) + [0, pattern.size]).sorted()
+    for i in 1..cuts.size {
+      piece = pattern[cuts[i - 1]..cuts[i]]
+      if piece.count("x") * 6 < pattern.count("x") { continue }
+      needs = pick(edit rng, ["free", "standing", "free,both", "any", "any"])
+      leaves = pick(edit rng, ["free", "standing", "both", "same"])
+      sounds = piece.replace("x", " tap:1/{parts}").replace(".", " rest:1/{parts}")
+      vocabulary.push(fixtures.step("{vocabulary.size} {needs} -> {leaves}{sounds}"))
+    }
+  }
+
+  vocabulary
+}
+
+test "the same holds for steps of up to 64 sounds, in other divisions of the beat" {
+  parts = each(1, 4, 5, 7, 36, 128)
+  var rng = random.new(u64(parts)), solvable = 0
+  for sounds in 1..=64 {
+    pattern = pick(edit rng, ["", "", "."])
+      + List.filled_by(sounds, _ => pick(edit rng, ["x", "x", "x.", "x.."])).join("")
+    notes = pattern.replace("x", " 1/{parts}").replace(".", " rest:1/{parts}")
+    gap = gap_of(Stance.all[rng.below(3)], Stance.all[rng.below(3)], notes)
+    if compare_searches(gap, steps_cut_from(edit rng, pattern, parts), parts) { solvable += 1 }
+  }
+
+  expect 16 <= solvable <= 56
 }

@@ -2,6 +2,8 @@
 //
 // A search first works back from the rhythm's end, to learn from where a bridge can still be
 // finished. It then builds bridges from the start, and so never follows a dead end.
+part proofs/bridges
+
 import ./bars { Count }
 import ./beats { Ticks }
 import ./phrases { Entry, Move, Phrase, sounds_of }
@@ -15,11 +17,25 @@ pub data Gap { count: Count, from: Stance, to: Stance, rhythm: Rhythm }
 // with the left foot before the right.
 pub fn find(gap: Gap, vocabulary: [Step], limit: Size) -> List<Phrase> {
   claim every bridge in result { fills(bridge, gap) and uses_only(bridge, vocabulary) }
+  claim result.size <= limit and is_shortest_first(result)
+
+  // No bridge is missed.
+  claim every bridge: Phrase {
+    if fills(bridge, gap) and uses_only(bridge, vocabulary) {
+      accounts_for(result, limit, danced(bridge))
+    }
+  } by {
+    a_bridge_follows_its_route(bridge, 0, gap, vocabulary)
+    prove route_of(bridge, 0).steps == danced(bridge)
+  }
 
   deadlines = Deadlines(gap, vocabulary)
   search = Search { gap, vocabulary, deadlines, limit }
   var found = List<Phrase>()
   for steps in 1..=gap.rhythm.onsets.size {
+    invariant every offer in found { danced(offer).size < steps }
+    invariant search.has_found_all_under(found, steps)
+
     search.complete(Phrase(gap.count, gap.from), 0, steps, edit found)
   }
 
@@ -45,6 +61,29 @@ pub spec fn uses_only(bridge: Phrase, vocabulary: [Step]) -> Bool {
   }
 }
 
+// A phrase's steps, each with its foot. In a bridge, these settle where the rests go.
+pub spec fn danced(phrase: Phrase) -> [Move] { steps_in(phrase.entries) }
+
+spec fn steps_in(entries: [Entry]) -> [Move] {
+  entries.map(entry => entry.move).filter(move => move is :dance(_, _))
+}
+
+pub spec fn is_shortest_first(offers: [Phrase]) -> Bool {
+  every later in 0..offers.size {
+    every earlier in 0..later { danced(offers[earlier]).size <= danced(offers[later]).size }
+  }
+}
+
+// These steps are offered, unless the list is full of bridges that have no more steps.
+pub spec fn accounts_for(offers: [Phrase], limit: Int, steps: [Move]) -> Bool {
+  is_offered(offers, steps)
+    or (offers.size == limit and every offer in offers { danced(offer).size <= steps.size })
+}
+
+spec fn is_offered(offers: [Phrase], steps: [Move]) -> Bool {
+  any offer in offers { danced(offer) == steps }
+}
+
 // The time of every sound.
 spec fn heard(entries: [Entry]) -> [Int] {
   last = entries.last() else return []
@@ -56,10 +95,8 @@ spec fn heard(entries: [Entry]) -> [Int] {
 // Returns when a step has to start, for its sounds to be the rhythm's own from `sound` on. Returns
 // none if they don't line up, or if the step would reach outside the rhythm.
 fn start_time(step: Rhythm, rhythm: Rhythm, sound: Size) -> Ticks? {
-  claim if result is some(starts) {
-    sound + step.onsets.size <= rhythm.onsets.size
-      and every i, onset in step.onsets { starts + onset == rhythm.onsets[sound + i] }
-  }
+  claim (result is not none) == lines_up(step, rhythm, sound)
+  claim if result is some(starts) { starts == due(step, rhythm, sound) }
 
   if sound + step.onsets.size > rhythm.onsets.size { return none }
   starts = rhythm.onsets[sound] - step.onsets[0]
@@ -69,6 +106,17 @@ fn start_time(step: Rhythm, rhythm: Rhythm, sound: Size) -> Ticks? {
   }
 
   starts
+}
+
+spec fn due(step: Rhythm, rhythm: Rhythm, sound: Int) -> Int {
+  (rhythm.onsets.get(sound) else 0) - step.onsets[0]
+}
+
+spec fn lines_up(step: Rhythm, rhythm: Rhythm, sound: Int) -> Bool {
+  starts = due(step, rhythm, sound)
+  0 <= sound <= rhythm.onsets.size - step.onsets.size
+    and 0 <= starts <= rhythm.length - step.length
+    and every i, onset in step.onsets { starts + onset == rhythm.onsets[sound + i] }
 }
 
 // A place partway through a bridge. `sound` is the first of the rhythm's that is still to come.
@@ -89,6 +137,8 @@ fn Place.after(self, foot: Foot, step: Step) -> Place? {
 type Deadlines { latest: List<List<List<Ticks?>>> }
 
 fn Deadlines.new(gap: Gap, vocabulary: [Step]) -> Deadlines {
+  claim result.allows_routes_from(0, gap, vocabulary)
+
   sounds = gap.rhythm.onsets.size
   by_steps: List<Ticks?> = List.filled(sounds + 1, none)
   var deadlines = Deadlines {
@@ -96,9 +146,21 @@ fn Deadlines.new(gap: Gap, vocabulary: [Step]) -> Deadlines {
   }
 
   for sound in reverse 0..sounds {
-    for step in vocabulary {
+    // The routes from the later sounds are all known.
+    invariant deadlines.allows_routes_from(sound, gap, vocabulary)
+
+    for i, step in vocabulary {
+      invariant deadlines.allows_routes_from(sound + 1, gap, vocabulary)
+      invariant deadlines.allows_openings(sound, vocabulary[..i], Stance.all, gap, vocabulary)
+
       time = start_time(step.rhythm, gap.rhythm, sound) else continue
-      for stance in Stance.all { deadlines.consider(gap, Place { sound, time, stance }, step) }
+      spec before = deadlines
+      for j, stance in Stance.all {
+        invariant deadlines.allows_all_of(before, gap)
+        invariant deadlines.allows_openings(sound, [step], Stance.all[..j], gap, vocabulary)
+
+        deadlines.consider(gap, Place { sound, time, stance }, step)
+      }
     }
   }
 
@@ -106,9 +168,20 @@ fn Deadlines.new(gap: Gap, vocabulary: [Step]) -> Deadlines {
 }
 
 fn Deadlines.consider(edit self, gap: Gap, place: Place, step: Step) {
-  for foot in Foot.all {
+  proved require place.time == due(step.rhythm, gap.rhythm, place.sound)
+  claim @allows_all_of(old self, gap)
+  claim @allows_step_before(old self, gap, place, step, Foot.all, gap.rhythm.onsets.size)
+
+  for i, foot in Foot.all {
+    invariant @allows_all_of(old self, gap)
+    invariant @allows_step_before(old self, gap, place, step, Foot.all[..i], gap.rhythm.onsets.size)
+
     next = place.after(foot, step) else continue
+    spec before = self
     for steps in 0..=gap.rhythm.onsets.size - next.sound {
+      invariant @allows_all_of(before, gap)
+      invariant @allows_step_before(before, gap, place, step, [foot], steps)
+
       if @can_finish(gap, next, steps) and not @can_finish(gap, place, steps + 1) {
         @latest[place.sound][Int(place.stance)][steps + 1] = place.time
       }
@@ -117,6 +190,8 @@ fn Deadlines.consider(edit self, gap: Gap, place: Place, step: Step) {
 }
 
 fn Deadlines.can_finish(self, gap: Gap, place: Place, steps: Size) -> Bool {
+  claim result == @allows(gap, place.sound, place.time, place.stance, steps)
+
   if steps == 0 {
     return place.sound == gap.rhythm.onsets.size and place.stance == gap.to
   }
@@ -135,24 +210,45 @@ fn Search.complete(self, begun: Phrase, sound: Size, steps: Size, edit found: Li
   proved require heard(begun.entries) == @gap.rhythm.onsets[..sound]
   proved require uses_only(begun, @vocabulary)
   proved require if steps == 0 {
-    sound == @gap.rhythm.onsets.size and begun.last_stance() == @gap.to
+    sound == @gap.rhythm.onsets.size and begun.last_stance() == @gap.to and found.size < @limit
   }
 
+  proved require found.size <= @limit and @deadlines.allows_routes_from(0, @gap, @vocabulary)
   proved require every bridge in found { fills(bridge, @gap) and uses_only(bridge, @vocabulary) }
 
   claim terminates
   claim every bridge in found { fills(bridge, @gap) and uses_only(bridge, @vocabulary) }
+  claim @has_added(found, old found, danced(begun).size + steps)
+  claim every route: Route {
+    if @is_way_on(route, begun, sound, steps) and found.size < @limit {
+      is_offered(found, danced(begun) + route.steps)
+    }
+  }
 
   if steps == 0 { return found.push(rested_until(begun, @gap.rhythm.length)) }
 
-  for step in @vocabulary {
+  for i, step in @vocabulary {
+    invariant @has_added(found, old found, danced(begun).size + steps)
+    invariant @has_tried(@vocabulary[..i], Foot.all, found, begun, sound, steps)
+
     time = start_time(step.rhythm, @gap.rhythm, sound) else continue
     if time < begun.length() { continue }
-    for foot in Foot.all {
+    spec before = found
+    for j, foot in Foot.all {
+      invariant @has_added(found, before, danced(begun).size + steps)
+      invariant @has_tried([step], Foot.all[..j], found, begun, sound, steps)
+
       if found.size >= @limit { return }
       next = Place { sound, time, stance: begun.last_stance() }.after(foot, step) else continue
       if not @deadlines.can_finish(@gap, next, steps - 1) { continue }
       longer = followed_by(rested_until(begun, time), :dance(foot, copy step))
+      prove danced(longer) == danced(begun) + [:dance(foot, step)]
+      prove every route: Route {
+        if @is_way_on(route, begun, sound, steps) and route.opens_with([step], [foot]) {
+          @is_way_on(route.onward(@gap), longer, next.sound, steps - 1)
+            and danced(longer) + route.onward(@gap).steps == danced(begun) + route.steps
+        }
+      }
 
       // allow(deep-input): each call takes at least one of a rhythm's 64 sounds.
       @complete(longer, next.sound, steps - 1, edit found)
@@ -166,6 +262,7 @@ fn rested_until(phrase: Phrase, time: Ticks) -> Phrase {
 
 fn followed_by(phrase: Phrase, move: Move) -> Phrase {
   claim heard(result.entries) == heard(phrase.entries) + sounds_of(move, result.length())
+  claim danced(result) == danced(phrase) + if move is :dance(_, _) { [move] } else { [] }
 
   var longer = phrase
   longer.push(move) catch _ {

@@ -163,7 +163,7 @@ pub fn Phrase.append(edit self, next: Phrase) {
   }
 }
 
-proof fn ends_in_order(phrase: Phrase, earlier: Size, later: Size) {
+pub proof fn ends_in_order(phrase: Phrase, earlier: Size, later: Size) {
   require earlier <= later < phrase.entries.size
   claim phrase.entries[earlier].ends <= phrase.entries[later].ends
 

@@ -16,6 +16,10 @@ pub data Gap { count: Count, from: Stance, to: Stance, rhythm: Rhythm }
 // Returns up to `limit` bridges, with the fewest steps first. Ties go by the vocabulary's order,
 // with the left foot before the right.
 pub fn find(gap: Gap, vocabulary: [Step], limit: Size) -> List<Phrase> {
+  // It always gives an answer. The recursion is one call deep for each of at most 64 steps.
+  claim terminates
+  claim never panics except ["deep recursion"]
+
   claim every bridge in result { fills(bridge, gap) and uses_only(bridge, vocabulary) }
   claim result.size <= limit and is_shortest_first(result)
 
@@ -135,9 +139,12 @@ fn Place.after(self, foot: Foot, step: Step) -> Place? {
 // For each sound, stance and number of steps, the latest time from which that many steps finish a
 // bridge. She can always wait, so any earlier time does too.
 type Deadlines { latest: List<List<List<Ticks?>>> }
+  claim every by_stance in @latest {
+    by_stance.size == 3 and every by_steps in by_stance { by_steps.size == @latest.size }
+  }
 
 fn Deadlines.new(gap: Gap, vocabulary: [Step]) -> Deadlines {
-  claim result.allows_routes_from(0, gap, vocabulary)
+  claim result.is_sized_for(gap) and result.allows_routes_from(0, gap, vocabulary)
 
   sounds = gap.rhythm.onsets.size
   by_steps: List<Ticks?> = List.filled(sounds + 1, none)
@@ -168,8 +175,9 @@ fn Deadlines.new(gap: Gap, vocabulary: [Step]) -> Deadlines {
 }
 
 fn Deadlines.consider(edit self, gap: Gap, place: Place, step: Step) {
+  proved require @is_sized_for(gap) and lines_up(step.rhythm, gap.rhythm, place.sound)
   proved require place.time == due(step.rhythm, gap.rhythm, place.sound)
-  claim @allows_all_of(old self, gap)
+  claim @is_sized_for(gap) and @allows_all_of(old self, gap)
   claim @allows_step_before(old self, gap, place, step, Foot.all, gap.rhythm.onsets.size)
 
   for i, foot in Foot.all {
@@ -205,7 +213,9 @@ data Search { gap: Gap, vocabulary: [Step], deadlines: Deadlines, limit: Size }
 
 // Adds the bridges that begin with `begun`, and go on from `sound` with exactly this many steps.
 fn Search.complete(self, begun: Phrase, sound: Size, steps: Size, edit found: List<Phrase>) {
-  proved require sound <= @gap.rhythm.onsets.size
+  proved require sound <= @gap.rhythm.onsets.size and steps <= @gap.rhythm.onsets.size
+  proved require @deadlines.is_sized_for(@gap)
+  proved require begun.length() <= @gap.rhythm.length and begun.notes() <= 2 * sound
   proved require begun.first_count == @gap.count and begun.first_stance == @gap.from
   proved require heard(begun.entries) == @gap.rhythm.onsets[..sound]
   proved require uses_only(begun, @vocabulary)
@@ -217,6 +227,7 @@ fn Search.complete(self, begun: Phrase, sound: Size, steps: Size, edit found: Li
   proved require every bridge in found { fills(bridge, @gap) and uses_only(bridge, @vocabulary) }
 
   claim terminates
+  claim never panics except ["deep recursion"]
   claim every bridge in found { fills(bridge, @gap) and uses_only(bridge, @vocabulary) }
   claim @has_added(found, old found, danced(begun).size + steps)
   claim every route: Route {

@@ -39,6 +39,10 @@ spec fn Route.opens_with(self, steps: [Step], feet: [Foot]) -> Bool {
 
 // ## The deadlines
 
+spec fn Deadlines.is_sized_for(self, gap: Gap) -> Bool {
+  @latest.size == gap.rhythm.onsets.size + 1
+}
+
 spec fn Deadlines.allows(
   self,
   gap: Gap,

@@ -41,6 +41,12 @@ spec fn uses_her_steps(bridge: Phrase, book: Notebook) -> Bool {
   }
 }
 
+spec fn Bridging.is_bridge_for(self, rhythm: Rhythm, bridge: Phrase, book: Notebook) -> Bool {
+  @is_connected_by(bridge, book)
+    and bridges.sounds_just(bridge, rhythm)
+    and uses_her_steps(bridge, book)
+}
+
 // Says what a bridge has to connect.
 pub fn Bridging.introduce(self, book: Notebook) -> Text {
   previous = book.phrase(@from)
@@ -59,13 +65,18 @@ pub fn Bridging.introduce(self, book: Notebook) -> Text {
 
 // Replaces the offers with those for this rhythm, and shows the first few.
 pub fn Bridging.try_rhythm(edit self, book: Notebook, rhythm: Rhythm) -> Text {
+  claim succeeds == (book.saved_phrase(@from) is not none and book.saved_phrase(@to) is not none)
   claim if fails { self == old self }
   claim @from == old @from and @to == old @to
   claim if succeeds {
-    every offer in @offers {
-      @is_connected_by(offer, book)
-        and bridges.sounds_just(offer, rhythm)
-        and uses_her_steps(offer, book)
+    every offer in @offers { @is_bridge_for(rhythm, offer, book) }
+  }
+
+  // If there is such a bridge she's offered it, or else 50 that have no more steps.
+  claim if succeeds { bridges.is_shortest_first(@offers) }
+  claim every bridge: Phrase {
+    if succeeds and @is_bridge_for(rhythm, bridge, book) {
+      bridges.accounts_for(@offers, 50, bridges.danced(bridge))
     }
   }
 

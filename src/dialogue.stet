@@ -14,6 +14,16 @@ const help: Str = embed "help.txt"
 pub type Mode = browsing | recording(phrase: Name) | bridging(Bridging)
 
 pub fn respond(edit mode: Mode, command: Command) -> Text {
+  // A line that fails leaves her in the same mode, with the same offers.
+  claim if fails { mode == old mode }
+
+  // A line is at most one change to the notebook, and isn't refused once that has been kept.
+  claim notebook.change.calls.size <= 1
+  claim if fails { (notebook.change never returned _) }
+
+  // She's only told OK for a line that edits the notebook once its change has been kept.
+  claim if succeeds { (notebook.change returned _) == is_edit(command) }
+
   match command {
     :define(step) => {
       was_known = notebook.change(book => book.define(step))
@@ -53,6 +63,15 @@ pub fn respond(edit mode: Mode, command: Command) -> Text {
     :keep(number, name) => keep(mode.current_bridging(), number, name)
     :help => ok("each line is saved as you enter it", help.lines().map(line => copy line))
     :quit => ok("goodbye")
+  }
+}
+
+spec fn is_edit(command: Command) -> Bool {
+  match command {
+    :define(_) | :forget(_) | :record(_, _, _) | :enter(_) | :add(_) | :undo => true
+    :mirror(_, _) | :erase(_) | :keep(_, _) => true
+    :list_steps | :resume(_) | :done | :list_phrases | :show(_) => false
+    :bridge(_, _) | :rhythm(_) | :more | :help | :quit => false
   }
 }
 

@@ -303,6 +303,33 @@ test "a bridge is offered, kept, and danced between its two phrases" {
   })
 }
 
+test "she can page through the shortest 50 offers, and start again with another rhythm" {
+  with_server(() => {
+    record_verse_and_chorus()
+    say_all(["bridge verse to chorus"])
+    var offers = List<Text>()
+    for page in 0..10 {
+      reply = say(if page == 0 { "rhythm{" 1/3".repeat(15)}" } else { "more" })
+      lines = reply.lines()
+      expect lines.size == 6
+        and lines[5].starts_with("OK offers {5 * page + 1} to {5 * page + 5} of the shortest 50")
+      for line in lines[..5] {
+        offers.push(line.strip_prefix("  {offers.size + 1}. ") else panic("it's misnumbered"))
+      }
+    }
+
+    expect Set.of(offers).size == 50 and offers.map(offer => offer.count("  ")).is_sorted()
+    expect say("more").starts_with("ERR empty:")
+    expect say("keep 51 as link").starts_with("ERR missing:")
+    say_all(["keep 50 as link", "record copy L from 4", offers[49]])
+    expect say("show copy").replace("copy", "link") == say("show link")
+
+    say_all(["bridge verse to chorus", "rhythm 1/3 1/3 1/3"])
+    expect say("rhythm 1/3")
+      == "  1. R step\n  note: chorus was recorded from count 1, and comes in on 4trip\nOK offers 1 to 1 of 1, filling 1/3 beat"
+  })
+}
+
 test "she's told when a rhythm brings the next phrase in off its count, or has no bridge" {
   with_server(() => {
     record_verse_and_chorus()

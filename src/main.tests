@@ -1,6 +1,8 @@
 // These tests run the real main on a simulated network, disk and clock.
+import random
 import tasks
 import server/scenarios { checkpoint, power_loss, send_sigterm, set_disk_fault, start, write_bytes }
+import ./model { Model }
 
 with scenarios
 
@@ -376,4 +378,125 @@ test "each mode's commands work only in it, and a refused line doesn't change th
     expect say("done") == "OK done"
     expect say("rhythm 1").starts_with("ERR mode:")
   })
+}
+
+// ## The whole dialogue, against a plain model
+
+// There are few names, so that lines often meet on the same phrase or step.
+const phrase_names: List<Text> = ["a", "b", "link"]
+
+fn pick(edit rng: random.Rng, choices: [Text]) -> Text { choices[rng.below(choices.size)] }
+
+fn random_move(edit rng: random.Rng) -> Text {
+  pick(edit rng, ["L x", "R x", "L y", "R y", "L z", "R z", "rest 1/4", "rest 5/3"])
+}
+
+// Returns a few lines that she might enter one after another.
+fn random_lines(edit rng: random.Rng) -> List<Text> {
+  phrase = pick(edit rng, phrase_names)
+  other = pick(edit rng, phrase_names)
+  step = pick(edit rng, ["x", "y", "z"])
+  definition = "define {step} {model.patterns[rng.below(model.patterns.size)].text}"
+  stance = pick(edit rng, ["L", "R", "both"])
+  rhythm = pick(edit rng, ["rest:1/4 1", "1/2 1/2", "1/3 1/3 2", "rest:1/5 1/4 1/4 1/4 1"])
+  match rng.below(26) {
+    0..=2 => [definition]
+    3 => ["forget {step}"]
+    4..=5 => ["erase {phrase}"]
+    6..=8 => [
+      "record {phrase} {stance} in {2 + rng.below(4)} from {pick(edit rng, ["1", "2&", "3"])}",
+      random_move(edit rng),
+    ]
+    9..=10 => ["record {phrase}", random_move(edit rng)]
+    11..=12 => [List.filled_by(1 + rng.below(3), _ => random_move(edit rng)).join(" ")]
+    13..=15 => ["add {phrase}"]
+    16 => ["undo"]
+    17 => ["mirror {phrase} as {other}"]
+    18 => ["done"]
+    19..=22 => {
+      meanwhile: List<Text> = if rng.below(2) == 0 { [definition] } else { random_lines(edit rng) }
+      ["bridge {phrase} to {other}", "rhythm {rhythm}"]
+        + meanwhile
+        + ["erase link", "keep 1 as {pick(edit rng, ["link", "link", phrase])}"]
+    }
+    23 => ["rhythm {rhythm}"]
+    else => ["keep 1 as {phrase}"]
+  }
+}
+
+// Says a line to both, and returns "ok" or the code that they both refused it with.
+fn say_to_both(edit plain: Model, line: Str, on: Str) -> Text {
+  reply = say(line, on)
+  plain = plain.after(line, on, reply) catch refused {
+    expect reply.starts_with("ERR {refused.code}:")
+    return refused.code
+  }
+
+  expect reply.lines().last()?.starts_with("OK ") == true
+  "ok"
+}
+
+fn expect_same_notebook(plain: Model, on: Str) {
+  listed = say("steps", on)
+  expect listed.lines().filter(line => line.starts_with("  ")).map(line => copy line)
+    == plain.definitions()
+  for name in phrase_names {
+    reply = say("show {name}", on)
+    if plain.shown(name) is some(lines) {
+      expect reply.lines().map(line => (line.cut_text(" in ").1 else line).words().list().join(" "))
+        == lines
+    } else {
+      expect reply.starts_with("ERR missing:")
+    }
+  }
+}
+
+// Two connections take turns at random, and the power sometimes fails. Returns each command that
+// was tried, with how it ended.
+fn compare_with_model(seed: u64, turns: Int) -> Set<Text> {
+  var rng = random.new(seed), plain = Model(), outcomes = Set<Text>(), restarts = 0
+  with_server(
+    () => for _ in 0..turns {
+      if rng.below(60) == 0 {
+        power_loss()
+        start([])
+        plain.restart()
+        restarts += 1
+      }
+
+      on = "{pick(edit rng, ["studio", "upstairs"])}-{restarts}"
+
+      // Adding a phrase to itself doubles it, and the model has no limits.
+      erasures =
+        phrase_names.filter(name => plain.move_count(name) > 40).map(name => "erase {name}")
+      for line in erasures + random_lines(edit rng) {
+        outcomes.add("{line.cut(' ').0} {say_to_both(edit plain, line, on)}")
+        expect_same_notebook(plain, "reader-{restarts}")
+      }
+    }
+  )
+
+  outcomes
+}
+
+test "the server agrees with a plain notebook after every line" (seed: u64) {
+  _ = compare_with_model(seed, 60)
+}
+
+test "they still agree after a long session, in which each command is accepted and refused" {
+  outcomes = compare_with_model(1, 1_500)
+  for (command, endings) in [
+    ("forget", "ok missing"),
+    ("record", "ok missing taken syntax"),
+    ("R", "ok missing stance mode"),
+    ("add", "ok missing stance mode"),
+    ("undo", "ok empty mode"),
+    ("mirror", "ok missing taken"),
+    ("erase", "ok missing"),
+    ("bridge", "ok missing"),
+    ("rhythm", "ok missing mode"),
+    ("keep", "ok missing taken stale mode"),
+  ] {
+    for ending in endings.words() { expect outcomes.has("{command} {ending}") }
+  }
 }

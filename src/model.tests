@@ -1,0 +1,252 @@
+// A plain notebook, written from README.md and NOTES.md, for main.tests to compare the server with.
+// It shares no code with the server. Time is in sixtieths of a beat, and stances are L, R or both.
+
+// `right_foot` is where it leaves her from L, from R and from both, with - where it can't be
+// danced.
+pub data Pattern { text: Text, right_foot: Text, sounds: List<(Text, Int)>, length: Int }
+
+pub const patterns: List<Pattern> = [
+  Pattern {
+    text: "free -> same brush:1/3 spank:1/3",
+    right_foot: "L - -",
+    sounds: [("brush", 0), ("spank", 20)],
+    length: 40,
+  },
+  Pattern {
+    text: "free,both -> standing step:1/2",
+    right_foot: "R - R",
+    sounds: [("step", 0)],
+    length: 30,
+  },
+  Pattern {
+    text: "any -> both rest:1/4 land:1/4",
+    right_foot: "both both both",
+    sounds: [("land", 15)],
+    length: 30,
+  },
+  Pattern {
+    text: "standing,both -> free toe:1/5",
+    right_foot: "- L L",
+    sounds: [("toe", 0)],
+    length: 12,
+  },
+  Pattern {
+    text: "any -> standing rest:1/6 a:1/4 b:1/4 c:1/4 d:3/4",
+    right_foot: "R R R",
+    sounds: [("a", 10), ("b", 25), ("c", 40), ("d", 55)],
+    length: 100,
+  },
+]
+
+type Move = dance(foot: Text, name: Text, pattern: Pattern) | rest(Text)
+
+data Phrase { meter: Int, offset: Int, stance: Text, moves: List<Move> = [] }
+
+type Mode = browsing | recording(Text) | bridging(from: Text, to: Text, first_offer: Phrase?)
+
+pub data Refused { code: Text }
+
+pub type Model {
+  steps: Map<Text, Pattern> = Map(),
+  phrases: Map<Text, Phrase> = Map(),
+  modes: Map<Text, Mode> = Map(),  // There's one for each connection.
+}
+
+pub fn Model.new() -> Model { Model {} }
+
+// ## Feet and time
+
+fn other_side(side: Str) -> Text {
+  match side {
+    "L" => "R"
+    "R" => "L"
+    else => side
+  }
+}
+
+fn stance_after(stance: Str, move: Move) -> Text {
+  :dance(foot, _, pattern) = move else return stance
+  if foot == "L" {
+    return other_side(stance_after(other_side(stance), mirror(move)))
+  }
+
+  column = ["L", "R", "both"].find(stance) else panic("that isn't a stance")
+  leaves = pattern.right_foot.words().list()[column]
+  if leaves == "-" { fail Refused { code: "stance" } }
+  leaves
+}
+
+fn mirror(move: Move) -> Move {
+  if move is :dance(foot, name, pattern) { :dance(other_side(foot), name, pattern) } else { move }
+}
+
+fn number(word: Str) -> Int { word.to_int() else panic("that isn't a number") }
+
+fn length(move: Move) -> Int {
+  match move {
+    :dance(_, _, pattern) => pattern.length
+    :rest(beats) => {
+      (above, below) = beats.cut('/')
+      60 * number(above) / number(below else "1")
+    }
+  }
+}
+
+fn Phrase.last_stance(self) -> Text {
+  var stance = @stance
+  for move in @moves { stance = stance_after(stance, move) }
+  stance
+}
+
+fn Phrase.end(self) -> Int { @offset + @moves.sum(length) }
+
+// An empty phrase that begins where this one ends.
+fn Phrase.sequel(self) -> Phrase {
+  Phrase { meter: @meter, offset: @end() % (60 * @meter), stance: @last_stance() }
+}
+
+fn Phrase.count(self, time: Int) -> Text {
+  part = time % 60
+  syllable: Text = match part {
+    0 => ""
+    15 => "e"
+    20 => "trip"
+    30 => "&"
+    40 => "let"
+    45 => "a"
+    else => "+{part / part.gcd(60)}/{60 / part.gcd(60)}"
+  }
+
+  "{time / 60 % @meter + 1}{syllable}"
+}
+
+fn Phrase.position(self, time: Int) -> Text { "{time / (60 * @meter) + 1}:{@count(time)}" }
+
+// ## Commands
+
+fn Model.phrase(self, name: Str) -> Phrase {
+  @phrases.get(name) else fail Refused { code: "missing" }
+}
+
+fn Model.save_new(edit self, name: Str, phrase: Phrase) {
+  if @phrases.has(name) { fail Refused { code: "taken" } }
+  @phrases[name] = phrase
+}
+
+fn Model.read_moves(self, words: [Str]) -> List<Move> {
+  words.chunks(2).map(pair => if pair[0] == "rest" {
+    Move.rest(pair[1])
+  } else {
+    Move.dance(pair[0], pair[1], @steps.get(pair[1]) else fail Refused { code: "missing" })
+  })
+}
+
+// Returns the model after this line, so a refused line can't change anything. The model has no
+// search, and takes the first offer for a rhythm from the server's reply.
+pub fn Model.after(self, line: Str, on: Str, reply: Str) -> Model {
+  var next = copy self
+  mode = @modes.get(on) else Mode.browsing
+  words = line.words().list()
+  match words {
+    ["define", name, ..] => next.steps[name] = patterns.first_where(
+      pattern => line.ends_with(pattern.text)
+    ) else panic("that isn't a pattern")
+    ["forget", name] => _ = next.steps.swap_remove(name) else fail Refused { code: "missing" }
+    ["erase", name] => _ = next.phrases.swap_remove(name) else fail Refused { code: "missing" }
+    ["mirror", name, "as", image] => {
+      phrase = @phrase(name)
+      next.save_new(image, Phrase {
+        ..phrase,
+        stance: other_side(phrase.stance),
+        moves: phrase.moves.map(mirror),
+      })
+    }
+    ["record", name, stance, "in", meter, "from", count] => {
+      offset = 60 * (number(count.trim_suffix("&")) - 1) + if count.ends_with("&") { 30 } else { 0 }
+      if offset >= 60 * number(meter) { fail Refused { code: "syntax" } }
+      next.save_new(name, Phrase { meter: number(meter), offset, stance })
+      next.modes[on] = :recording(name)
+    }
+    ["record", name] => {
+      _ = @phrase(name)
+      next.modes[on] = :recording(name)
+    }
+    ["bridge", from, "to", to] => {
+      _ = (@phrase(from), @phrase(to))
+      next.modes[on] = :bridging(from, to, none)
+    }
+    ["done"] => next.modes[on] = :browsing
+    ["rhythm", ..] => {
+      :bridging(from, to, _) = mode else fail Refused { code: "mode" }
+      _ = (@phrase(from), @phrase(to))
+      offer = reply.lines()[0]
+        .strip_prefix("  1. ")
+        .map(moves => Phrase { ..@phrase(from).sequel(), moves: @read_moves(moves.words().list()) })
+      next.modes[on] = :bridging(from, to, offer)
+    }
+    ["keep", "1", "as", name] => next.save_new(name, @offer_to_keep(mode))
+    else => {
+      :recording(name) = mode else fail Refused { code: "mode" }
+      next.phrases[name] = @recorded(@phrase(name), words)
+    }
+  }
+
+  next
+}
+
+fn Model.recorded(self, take phrase: Phrase, words: [Str]) -> Phrase {
+  match words {
+    ["undo"] => _ = phrase.moves.pop() else fail Refused { code: "empty" }
+    ["add", name] => {
+      if @phrase(name).stance != phrase.last_stance() { fail Refused { code: "stance" } }
+      phrase.moves.append(@phrase(name).moves)
+    }
+    else => phrase.moves.append(@read_moves(words))
+  }
+
+  _ = phrase.last_stance()  // This fails if a step can't be danced.
+  phrase
+}
+
+fn Model.offer_to_keep(self, mode: Mode) -> Phrase {
+  :bridging(from, to, first_offer) = mode else fail Refused { code: "mode" }
+  offer = first_offer else fail Refused { code: "missing" }
+  if Phrase { ..offer, moves: [] } != @phrase(from).sequel()
+      or offer.last_stance() != @phrase(to).stance
+      or offer.moves.any(move => move is :dance(_, name, pattern) and @steps.get(name) != pattern) {
+    fail Refused { code: "stale" }
+  }
+
+  offer
+}
+
+// A restart closes every connection.
+pub fn Model.restart(edit self) { @modes.clear() }
+
+// ## What she should see
+
+pub fn Model.definitions(self) -> List<Text> {
+  @steps.map((name, pattern) => "  {name} {pattern.text}").sorted()
+}
+
+pub fn Model.move_count(self, name: Str) -> Int { @phrases.get(name)?.moves.size else 0 }
+
+// Returns the lines of `show`, with single spaces, and the last one only from its meter on.
+pub fn Model.shown(self, name: Str) -> List<Text>? {
+  phrase = try @phrases.get(name)
+  var lines = List<Text>(), time = phrase.offset, stance = phrase.stance
+  for move in phrase.moves {
+    stance = stance_after(stance, move)
+    text = match move {
+      :dance(foot, step, pattern) => "{foot} {step}"
+        + pattern.sounds.map(((sound, delay)) => " {sound}@{phrase.count(time + delay)}").join("")
+      :rest(beats) => "rest {beats}"
+    }
+
+    lines.push("{phrase.position(time)} {text} on {stance}")
+    time += length(move)
+  }
+
+  beginning = "{phrase.position(phrase.offset)} on {phrase.stance}"
+  lines + ["{phrase.meter}, from {beginning} to {phrase.position(time)} on {stance}"]
+}

@@ -20,6 +20,7 @@ pub type Bridging {
   offers: List<Phrase> = [],  // These are for her latest rhythm.
   shown: Size = 0,
 }
+  claim @shown <= @offers.size
 
 pub fn Bridging.new(from: Name, to: Name) -> Bridging { Bridging { from, to } }
 

@@ -10,6 +10,9 @@ import server/saved_state
 import ./notebook { database }
 import ./talk
 
+// The notebook is only edited by `notebook.change`, which discards a refused line's edits.
+claim never uses saved_state.Database.change except [notebook.change]
+
 data Options is cli.Cli {
   port: net.Port,   // where to listen, on this machine
   data: cli.File?,  // the folder that holds the notebook (data by default)

@@ -28,7 +28,11 @@ type Verdict<T: Copy + Owned> = kept(T) | refused(Refusal)
 
 // Returns once all of `write`'s edits are on disk. If it's refused partway, none of them are kept.
 pub fn change<T: Copy + Owned>(write: pure fn(edit Notebook) -> T fails Refusal uses nothing) -> T {
+  claim if succeeds { saved_state.Database.change returned _ }
+
   verdict = database.change(rules.no_caller(), (book, tx) => {
+    claim (result is :refused(_)) == (saved_state.Tx.rollback called)
+
     Verdict<T>.kept(write(edit book)) catch refusal {
       tx.rollback()
       Verdict<T>.refused(refusal)

@@ -1,7 +1,9 @@
 // These tests run the real main on a simulated network, disk and clock.
 import random
 import tasks
-import server/scenarios { checkpoint, power_loss, send_sigterm, set_disk_fault, start, write_bytes }
+import server/scenarios {
+  checkpoint, power_loss, send_sigterm, set_disk_fault, start, wait, write_bytes,
+}
 import ./model { Model }
 
 with scenarios
@@ -73,6 +75,18 @@ test "a line that's too long closes the connection, and none of it is run" {
     expect reply.bytes().ends_with("ERR limit: a line has at most 8192 bytes\n")
       and reply.is_closed()
     expect say("phrases") == "OK 0 phrases"
+    expect say("record a L".pad_end(8_192)).starts_with("OK a:")
+  })
+}
+
+test "a connection stays in its mode through a long rehearsal, and is closed after four hours" {
+  with_server(() => {
+    say_all(["record a L"])
+    wait(3h + 59m)
+    say_all(["rest 1"])
+    wait(4h + 1m)
+    expect write_bytes("studio", "", 1s).is_closed()
+    expect say("record a", on: "later") == "OK a: on L at count 2, 3 beats left in bar 1"
   })
 }
 
@@ -181,6 +195,22 @@ test "when several connections step onto the same foot at once, only one is acce
     replies = simulate(only: [], () => tasks.map_index(3, i => say("R step", on: "window-{i}")))
     expect replies.count(reply => reply.starts_with("ERR stance:")) == 2
     expect say("done") == "OK a: 1 beat in 4, from 1:1 on L to 1:2 on R"
+  })
+}
+
+test "when several connections take the same name at once, only one gets it" {
+  lines = ["record new R", "mirror a as new", "record new both"]
+  with_server(() => {
+    say_all(["record a L", "rest 1"])
+    replies = simulate(only: [], () => tasks.map_index(3, i => say(lines[i], on: "window-{i}")))
+    expect replies.count(reply => reply.starts_with("ERR taken:")) == 2
+
+    winner = replies.find_where(reply => reply.contains("OK new:")) else panic("nobody got it")
+    expect say("show new").ends_with(["1:1 on R", "1:2 on R", "1:1 on both"][winner])
+    for i in 0..3 {
+      is_recording = i == winner and lines[i].starts_with("record")
+      expect say("rest 1", on: "window-{i}").starts_with("ERR mode:") != is_recording
+    }
   })
 }
 
@@ -377,6 +407,42 @@ test "each mode's commands work only in it, and a refused line doesn't change th
 
     expect say("done") == "OK done"
     expect say("rhythm 1").starts_with("ERR mode:")
+  })
+}
+
+// ## Every kind of edit, when things fail
+
+fn whole_notebook(on: Str) -> Text {
+  ["steps", "phrases", "show verse", "show chorus", "show new"]
+    .map(line => say(line, on))
+    .join("\n")
+}
+
+test "an edit that can't be saved leaves the notebook as it was, and works when it's tried again" {
+  (mode, line) = each(
+    ("done", "define hop any -> both jump:1"),
+    ("done", "forget hop"),
+    ("done", "record new L"),
+    ("done", "mirror verse as new"),
+    ("done", "erase verse"),
+    ("record chorus", "add verse"),
+    ("record chorus", "undo"),
+    ("bridge verse to chorus\nrhythm 1", "keep 1 as new"),
+  )
+  with_server(() => {
+    record_verse_and_chorus()
+    say_all([mode])
+    original = whole_notebook("studio")
+    set_disk_fault(:full)
+    expect say(line).starts_with("ERR storage:")
+    set_disk_fault(:ok)
+    expect whole_notebook("studio") == original
+
+    say_all([line])
+    edited = whole_notebook("studio")
+    power_loss()
+    start([])
+    expect edited != original and whole_notebook("later") == edited
   })
 }
 

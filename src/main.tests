@@ -377,6 +377,14 @@ test "she's told when a rhythm brings the next phrase in off its count, or has n
     say_all(["bridge verse to bow"])
     expect say("rhythm 1")
       == "OK no bridge: your steps can sound that rhythm, but land on L or R and not on both"
+
+    say_all(["forget step", "bridge chorus to verse"])
+    expect say("rhythm 1").starts_with("  1. R hop")
+    say_all(["bridge chorus to bow"])
+    expect say("rhythm 1")
+      == "OK no bridge: your steps can sound that rhythm, but land on R and not on both"
+    say_all(["bridge bow to chorus"])
+    expect say("rhythm 1") == "OK no bridge: your steps can't sound that rhythm from both"
   })
 }
 
@@ -465,7 +473,7 @@ fn random_lines(edit rng: random.Rng) -> List<Text> {
   definition = "define {step} {model.patterns[rng.below(model.patterns.size)].text}"
   stance = pick(edit rng, ["L", "R", "both"])
   rhythm = pick(edit rng, ["rest:1/4 1", "1/2 1/2", "1/3 1/3 2", "rest:1/5 1/4 1/4 1/4 1"])
-  match rng.below(26) {
+  match rng.below(27) {
     0..=2 => [definition]
     3 => ["forget {step}"]
     4..=5 => ["erase {phrase}"]
@@ -486,34 +494,35 @@ fn random_lines(edit rng: random.Rng) -> List<Text> {
         + ["erase link", "keep 1 as {pick(edit rng, ["link", "link", phrase])}"]
     }
     23 => ["rhythm {rhythm}"]
+    24 => ["rest 1/37", "oops", "rhythm 1/37"]
     else => ["keep 1 as {phrase}"]
   }
+}
+
+fn single_spaced(reply: Str) -> List<Text> {
+  reply.lines().map(line => line.words().list().join(" "))
 }
 
 // Says a line to both, and returns "ok" or the code that they both refused it with.
 fn say_to_both(edit plain: Model, line: Str, on: Str) -> Text {
   reply = say(line, on)
-  plain = plain.after(line, on, reply) catch refused {
+  next = plain.after(line, on, reply) catch refused {
     expect reply.starts_with("ERR {refused.code}:")
     return refused.code
   }
 
-  expect reply.lines().last()?.starts_with("OK ") == true
+  var lines = single_spaced(reply)
+  expect lines.last()?.starts_with("OK ") == true
+  if line.starts_with("rhythm") { lines.retain(detail => detail.starts_with("note:")) }
+  expect lines == plain.reply(line, on, next)
+  plain = next
   "ok"
 }
 
 fn expect_same_notebook(plain: Model, on: Str) {
-  listed = say("steps", on)
-  expect listed.lines().filter(line => line.starts_with("  ")).map(line => copy line)
-    == plain.definitions()
+  expect single_spaced(say("steps", on)) == plain.definitions()
   for name in phrase_names {
-    reply = say("show {name}", on)
-    if plain.shown(name) is some(lines) {
-      expect reply.lines().map(line => (line.cut_text(" in ").1 else line).words().list().join(" "))
-        == lines
-    } else {
-      expect reply.starts_with("ERR missing:")
-    }
+    expect single_spaced(say("show {name}", on)) == plain.shown(name)
   }
 }
 
@@ -556,6 +565,8 @@ test "they still agree after a long session, in which each command is accepted a
     ("record", "ok missing taken syntax"),
     ("R", "ok missing stance mode"),
     ("add", "ok missing stance mode"),
+    ("rest", "ok inexact"),
+    ("oops", "unknown"),
     ("undo", "ok empty mode"),
     ("mirror", "ok missing taken"),
     ("erase", "ok missing"),

@@ -92,6 +92,16 @@ fn length(move: Move) -> Int {
   }
 }
 
+fn fraction(time: Int) -> Text { "{time / time.gcd(60)}/{60 / time.gcd(60)}" }
+
+fn in_words(time: Int) -> Text {
+  if time % 60 == 0 {
+    return if time == 60 { "1 beat" } else { "{time / 60} beats" }
+  }
+
+  if time < 60 { "{fraction(time)} beat" } else { "{time / 60} {fraction(time % 60)} beats" }
+}
+
 fn Phrase.last_stance(self) -> Text {
   var stance = @stance
   for move in @moves { stance = stance_after(stance, move) }
@@ -114,7 +124,7 @@ fn Phrase.count(self, time: Int) -> Text {
     30 => "&"
     40 => "let"
     45 => "a"
-    else => "+{part / part.gcd(60)}/{60 / part.gcd(60)}"
+    else => "+{fraction(part)}"
   }
 
   "{time / 60 % @meter + 1}{syllable}"
@@ -175,6 +185,8 @@ pub fn Model.after(self, line: Str, on: Str, reply: Str) -> Model {
       _ = (@phrase(from), @phrase(to))
       next.modes[on] = :bridging(from, to, none)
     }
+    ["oops"] => fail Refused { code: "unknown" }
+    [_, "1/37"] => fail Refused { code: "inexact" }
     ["done"] => next.modes[on] = :browsing
     ["rhythm", ..] => {
       :bridging(from, to, _) = mode else fail Refused { code: "mode" }
@@ -226,27 +238,113 @@ pub fn Model.restart(edit self) { @modes.clear() }
 // ## What she should see
 
 pub fn Model.definitions(self) -> List<Text> {
-  @steps.map((name, pattern) => "  {name} {pattern.text}").sorted()
+  @steps.map((name, pattern) => "{name} {pattern.text}").sorted()
+    + ["OK {@steps.size.with_noun("step", "steps")}"]
 }
 
 pub fn Model.move_count(self, name: Str) -> Int { @phrases.get(name)?.moves.size else 0 }
 
-// Returns the lines of `show`, with single spaces, and the last one only from its meter on.
-pub fn Model.shown(self, name: Str) -> List<Text>? {
-  phrase = try @phrases.get(name)
-  var lines = List<Text>(), time = phrase.offset, stance = phrase.stance
-  for move in phrase.moves {
-    stance = stance_after(stance, move)
-    text = match move {
-      :dance(foot, step, pattern) => "{foot} {step}"
-        + pattern.sounds.map(((sound, delay)) => " {sound}@{phrase.count(time + delay)}").join("")
-      :rest(beats) => "rest {beats}"
+// Returns the reply to a line that was accepted, with single spaces, where `next` is the model
+// after it. For a rhythm it's just the notes on the entrance.
+pub fn Model.reply(self, line: Str, on: Str, next: Model) -> List<Text> {
+  words = line.words().list()
+  match (words[0], next.modes.get(on) else Mode.browsing) {
+    ("define", _) => ["OK {if @steps.has(words[1]) { "redefined" } else { "defined" }} {words[1]}"]
+    ("forget", _) => ["OK forgot {words[1]}"]
+    ("erase", _) => ["OK erased {words[1]}"]
+    ("mirror" | "keep", _) => next.shown(words[3])
+    ("done", _) => if @modes.get(on) is some(:recording(name)) and @phrases.has(name) {
+      copy @shown(name).last_items(1)
+    } else {
+      ["OK done"]
+    }
+    ("bridge", _) => introduction(words[1], @phrase(words[1]).sequel(), words[3], @phrase(words[3]))
+    (_, :bridging(_, to, offer)) => if offer is some(bridge) {
+      notes(to, @phrase(to), bridge.sequel())
+    } else {
+      []
+    }
+    (command, :recording(name)) => {
+      phrase = next.phrase(name)
+      details: List<Text> = match command {
+        "record" => []
+        "add" => notes(words[1], @phrase(words[1]), @phrase(name).sequel())
+        "undo" => ["took back {written(@phrase(name).moves[phrase.moves.size])}"]
+        else => copy phrase.rows()[@move_count(name)..]
+      }
+
+      details + ["OK {name}: {phrase.progress()}"]
+    }
+    (_, :browsing) => panic("that line should have been refused")
+  }
+}
+
+pub fn Model.shown(self, name: Str) -> List<Text> {
+  phrase = @phrases.get(name) else return ["ERR missing: you have no phrase called {name}"]
+  beginning = "{phrase.position(phrase.offset)} on {phrase.stance}"
+  ending = "{phrase.position(phrase.end())} on {phrase.last_stance()}"
+  total = in_words(phrase.moves.sum(length))
+  phrase.rows() + ["OK {name}: {total} in {phrase.meter}, from {beginning} to {ending}"]
+}
+
+fn written(move: Move) -> Text {
+  match move {
+    :dance(foot, name, _) => "{foot} {name}"
+    :rest(beats) => "rest {beats}"
+  }
+}
+
+fn Phrase.rows(self) -> List<Text> {
+  var rows = List<Text>(), time = @offset, stance = @stance
+  for move in @moves {
+    var row = "{@position(time)} {written(move)}"
+    if move is :dance(_, _, pattern) {
+      for (sound, delay) in pattern.sounds { row.add(" {sound}@{@count(time + delay)}") }
     }
 
-    lines.push("{phrase.position(time)} {text} on {stance}")
+    stance = stance_after(stance, move)
     time += length(move)
+    rows.push("{row} on {stance}")
   }
 
-  beginning = "{phrase.position(phrase.offset)} on {phrase.stance}"
-  lines + ["{phrase.meter}, from {beginning} to {phrase.position(time)} on {stance}"]
+  rows
+}
+
+fn Phrase.progress(self) -> Text {
+  bar = 60 * @meter
+  room = if @end() > 0 and @end() % bar == 0 {
+    "bar {@end() / bar} is full"
+  } else {
+    "{in_words(bar - @end() % bar)} left in bar {@end() / bar + 1}"
+  }
+
+  "on {@last_stance()} at count {@count(@end())}, {room}"
+}
+
+fn notes(name: Str, recorded: Phrase, entrance: Phrase) -> List<Text> {
+  var lines = List<Text>()
+  if recorded.meter != entrance.meter {
+    lines.push("note: {name} was recorded in {recorded.meter}, and this is in {entrance.meter}")
+  }
+
+  if recorded.offset != entrance.offset {
+    counts = "{recorded.count(recorded.offset)}, and comes in on {entrance.count(entrance.offset)}"
+    lines.push("note: {name} was recorded from count {counts}")
+  }
+
+  lines
+}
+
+fn introduction(from: Str, exit: Phrase, to: Str, next: Phrase) -> List<Text> {
+  var lines: List<Text> = [
+    "{from} leaves you on {exit.stance} at count {exit.count(exit.offset)}",
+    "{to} begins on {next.stance} at count {next.count(next.offset)}",
+  ]
+  if exit.meter == next.meter {
+    var gap = 1
+    while (exit.offset + gap) % (60 * next.meter) != next.offset { gap += 1 }
+    lines.push("a gap of {in_words(gap)}, or whole bars more, brings it in on its count")
+  }
+
+  lines + ["OK give a rhythm"]
 }

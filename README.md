@@ -85,23 +85,49 @@ There's room for 1,000 steps and 10,000 phrases. A step or a rhythm has up to 64
 to 5,000 sounds and rests, and each lasts up to 5,000 beats. A line has up to 8,192 bytes.
 
 ## What's proved
-- In every phrase, each step begins from the stance that the last one leaves, as soon as that one
-  ends. A step is refused for your stance exactly when its foot doesn't bear what it needs, so one
-  that needs a free foot is never accepted on a foot that has weight on it.
-- Every bridge that the search returns starts and ends on the stances that it was asked for, lasts
-  exactly as long as the rhythm, has just the rhythm's sounds at just their times, and uses only the
-  steps that it was given.
-- A fraction is kept exactly or refused, and never refused for splitting the beat into 36 parts or
-  fewer, or into 48, 64 or 128. A rhythm lasts the sum of its notes, and no time is lost in working
-  out a bar and a count.
-- Mirroring puts every step on the other foot and keeps the timing. Doing it twice gives back the
-  original.
+The proofs begin once a line has been read as a command, and stop before the reply is put in words.
+
+- **Stance.** In every phrase, each step begins from the stance that the last one leaves, as soon as
+  that one ends. A step is refused for your stance exactly when its foot doesn't bear what it needs,
+  so one that needs a free foot is never accepted on a foot that has weight on it. Any other move is
+  accepted if the phrase has room.
+- **Adding and undoing.** Adding a phrase adds just its own moves, on the same feet, and leaves you
+  where it does. It's accepted exactly when you're in its first stance and there's room. Undoing
+  takes back the last move and nothing else.
+- **Time.** A fraction is kept exactly or refused, and never refused for splitting the beat into 36
+  parts or fewer, or into 48, 64 or 128. The sounds of a step or a rhythm fall at the times that its
+  notes give. A phrase lasts the sum of its moves, and each sound gets the count that it's heard on,
+  after any silence in its step.
+- **Every offer is a bridge.** It begins on the count and the stance that the first phrase ends on,
+  and lands in the stance that the next one begins from. It lasts exactly as long as the rhythm, has
+  just the rhythm's sounds at just their times, and uses only your saved steps. It can be chosen for
+  keeping exactly when it still connects the two phrases, and its steps are still yours.
+- **No bridge is missed.** If your steps make such a bridge, the offers have one with those steps on
+  those feet, or else there are 50 that have no more steps. The fewest steps come first. The search
+  always ends with an answer, given enough memory and stack.
+- **Mirroring** puts every step on the other foot and keeps the timing. Doing it twice gives back
+  the original.
+- **A refused command** leaves you in the same mode, with the same offers, and has the store discard
+  its edits. A command makes at most one change, and one that edits the notebook only gets `OK` once
+  the store has kept it. Saving a new phrase never replaces another. Defining or forgetting a step,
+  or saving or erasing a phrase, leaves all the others alone.
+
+The proofs take the store's word that it saves, reads and discards rows as it says. They also share
+a few one-line definitions with the code: what a foot bears in each stance, a phrase's last stance,
+and a move's length and number of sounds. Those are only tested.
+
+## What's checked as it runs
+A step or a phrase that's read back from disk is checked against its rules again. Where the compiler
+can't rule out an overflow or a bad index, it checks for one, and never carries on with a wrong value.
 
 ## What's only tested
-- That the search misses no bridge and offers the shortest first. It's compared with a slow search
-  that tries everything.
-- Reading lines, writing replies, the modes, and that each command passes the right phrases and
-  steps to the proved code.
-- That an accepted line survives a crash, a power loss or a bad disk, that a refused one changes
-  nothing, and that several connections can work at once.
+- Reading lines, writing replies (including a count's spoken name), switching modes, and that each
+  command passes the right phrases and steps to the proved code and saves its answer. Random
+  sessions on two connections are compared, after every line, with a plain notebook that shares no
+  code with the server. That takes its offers from the server.
+- That no offer comes twice, and the order of those with equally few steps. The search is compared
+  with a slow one that tries everything, on steps of up to 64 sounds.
+- Paging through the offers, and the reason that you're given when there are none.
+- That an accepted line survives a crash, a power loss or a bad disk, that a line which can't be
+  read changes nothing, and that several connections can work at once.
 - The largest sizes, which test/run.py tries on the built server.

@@ -85,7 +85,7 @@ There's room for 1,000 steps and 10,000 phrases. A step or a rhythm has up to 64
 to 5,000 sounds and rests, and each lasts up to 5,000 beats. A line has up to 8,192 bytes.
 
 ## What's proved
-The proofs begin once a line has been read as a command, and stop before the reply is put in words.
+The proofs don't cover how a line is read as a command, or how its reply is put in words.
 
 - **Stance.** In every phrase, each step begins from the stance that the last one leaves, as soon as
   that one ends. A step is refused for your stance exactly when its foot doesn't bear what it needs,
@@ -107,7 +107,7 @@ The proofs begin once a line has been read as a command, and stop before the rep
   always ends with an answer, given enough memory and stack.
 - **Mirroring** puts every step on the other foot and keeps the timing. Doing it twice gives back
   the original.
-- **A refused command** leaves you in the same mode, with the same offers, and has the store discard
+- **A refused line** leaves you in the same mode, with the same offers, and has the store discard
   its edits. A command makes at most one change, and one that edits the notebook only gets `OK` once
   the store has kept it. Saving a new phrase never replaces another. Defining or forgetting a step,
   or saving or erasing a phrase, leaves all the others alone.
@@ -128,6 +128,6 @@ can't rule out an overflow or a bad index, it checks for one, and never carries 
 - That no offer comes twice, and the order of those with equally few steps. The search is compared
   with a slow one that tries everything, on steps of up to 64 sounds.
 - Paging through the offers, and the reason that you're given when there are none.
-- That an accepted line survives a crash, a power loss or a bad disk, that a line which can't be
-  read changes nothing, and that several connections can work at once.
+- That an accepted line survives a crash, a power loss or a bad disk, and that several connections
+  can work at once.
 - The largest sizes, which test/run.py tries on the built server.

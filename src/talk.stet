@@ -33,6 +33,9 @@ pub fn handle_connection(edit connection: listener.Connection) {
 data Reply { text: Text, is_last: Bool = false }
 
 fn answer(edit mode: Mode, line: Str, is_first_line: Bool) -> Reply {
+  // A line that can't be read, or is refused, leaves her in the same mode.
+  claim if dialogue.respond never returned _ { mode == old mode }
+
   command = protocol.parse(line) catch refusal {
     // A client that opens with something else may be speaking another protocol, so its later lines
     // mustn't run. After that, an unknown word is only a typing slip.

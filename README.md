@@ -127,6 +127,7 @@ can't rule out an overflow or a bad index, it checks for one, and never carries 
   code with the server. That takes its offers from the server.
 - That no offer comes twice, and the order of those with equally few steps. The search is compared
   with a slow one that tries everything, on steps of up to 64 sounds.
+- That a valid command is accepted, beyond the cases above, such as a new step or a new phrase.
 - Paging through the offers, and the reason that you're given when there are none.
 - That an accepted line survives a crash, a power loss or a bad disk, and that several connections
   can work at once.

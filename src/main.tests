@@ -138,6 +138,20 @@ test "a step's sounds are counted after its silences, and on across a bar line" 
   })
 }
 
+test "one long step doesn't stretch the lines of all the other moves" {
+  with_server(() => {
+    define_basics()
+    say_all(["define roll free -> same{" nerve:1".repeat(32)}", "record a L"])
+    expect say("R shuffle rest 1/3 R roll L hop") == """
+        1:1     R shuffle  brush@1 spank@1trip  on L
+        1:1let  rest 1/3                        on L
+        1:2     R roll     {"nerve@2 nerve@3 nerve@4 nerve@1 ".repeat(8)} on L
+        9:2     L hop      hop@2                on L
+      OK a: on L at count 2trip, 2 2/3 beats left in bar 9
+      """
+  })
+}
+
 test "a step on the foot that she's standing on is caught, and none of its line is kept" {
   with_server(() => {
     define_basics()

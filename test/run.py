@@ -12,8 +12,12 @@ SOUND = "s" * 40
 
 
 @contextlib.contextmanager
-def running_server():
-    server = subprocess.Popen([os.environ["PROGRAM"], "--port", str(PORT)], stdout=subprocess.PIPE)
+def running_server(data="data", **settings):
+    server = subprocess.Popen(
+        [os.environ["PROGRAM"], "--port", str(PORT), "--data", data],
+        stdout=subprocess.PIPE,
+        env={**os.environ, **settings},
+    )
     try:
         assert server.stdout.readline().startswith(b"listening")
         yield server
@@ -93,6 +97,22 @@ def many_clients_fill_the_notebook():
     client.say("record extra L", "ERR limit")
 
 
+def longest_listings():
+    """They have the longest names and fractions, and the widest move among the most moves."""
+    client = Client()
+    for i in range(1000):
+        client.say(f"define {i:040} any -> same" + f" {SOUND}:1000000000001/577614211574400" * 64)
+    client.say("steps", "OK 1,000 steps")
+    client.say(f"define {0:040} any -> same {SOUND}:30/31")
+    client.say("record wide L in 64 from 60")
+    client.say(f"R {1:040}")
+    for _ in range(39):
+        client.say(f"R {0:040} " * 125)
+    client.say(f"R {0:040} " * 61)
+    client.say("rest 1", "ERR limit")
+    assert len(client.say("mirror wide as image")) == len(client.say("show wide")) == 4938
+
+
 with running_server():
     for check in [
         a_web_page_runs_nothing,
@@ -110,3 +130,6 @@ with running_server() as restarted:
     assert len(reader.say("show long")) == 5001
     restarted.terminate()
     assert restarted.wait(20) == 0
+
+with running_server("small", STET_MEMORY="64M"):  # That's room for about one connection.
+    longest_listings()

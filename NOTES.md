@@ -29,6 +29,8 @@
   back one at a time. It's refused unless she's in the stance that the phrase was recorded from. If
   the meter or the count differs, she's only told.
 - A phrase has one meter, and needn't end on a bar line. The bar that it begins in is bar 1.
+- A phrase's moves are listed in columns. A move whose sounds take more than 80 characters runs on
+  past its column, and doesn't widen the others.
 - A new phrase never replaces one of the same name. A new definition of a step does.
 - Offers with equally few steps go by their steps' names, with L before R. Rests aren't counted.
 - An offer can't be kept if one of its steps has been changed or forgotten since the search, or if

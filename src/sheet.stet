@@ -1,11 +1,12 @@
 // Writes out what's in the notebook, for the dancer to read.
-import unicode
 import ./bars { Count }
 import ./beats
 import ./names { Name }
 import ./phrases { Entry, Move, Phrase, sounds_of }
 import ./steps { Step }
 import ./weight { Footwork, Load }
+
+const max_column_width = 80
 
 // A reply is any number of indented lines, and then one that begins with OK.
 pub fn ok(summary: Str, details: [Text] = []) -> Text {
@@ -44,9 +45,20 @@ pub fn moves_text(phrase: Phrase) -> Text {
 
 // Writes a line for each move from the one at `first` on, with the count of each of its sounds.
 pub fn counted_moves(phrase: Phrase, first: Size = 0) -> List<Text> {
-  rows = phrase.entries[first..].map(entry => counted_row(entry, phrase.first_count))
-  aligned = unicode.format_table(rows, [])
-  aligned.lines().map(line => copy line)
+  in_columns(phrase.entries[first..].map(entry => counted_row(entry, phrase.first_count)))
+}
+
+// A cell that's too wide for a column runs on, so that a long step doesn't stretch the other lines.
+fn in_columns(rows: [List<Text>]) -> List<Text> {
+  var widths = List<Int>()
+  for row in rows {
+    widths.grow_to(row.size, 0)
+    for i, cell in row {
+      if cell.size <= max_column_width { widths[i] = max(widths[i], cell.size) }
+    }
+  }
+
+  rows.map(row => List.filled_by(row.size, i => row[i].pad_end(widths[i])).join("  ").trim_end())
 }
 
 fn counted_row(entry: Entry, first_count: Count) -> List<Text> {

@@ -11,7 +11,7 @@ const max_line_size = 8_192
 pub const options: listener.Options = listener.Options {
   idle_timeout: 4h,  // She may rehearse for a long while between two lines.
   request_read_timeout: 5m,
-  memory_per_connection: 16 << 20,  // This covers a search's offers and the longest listing.
+  memory_per_connection: 24 << 20,  // The most is for listing 1,000 of the longest steps.
   shutdown_timeout: 4s,
 }
 

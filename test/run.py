@@ -53,6 +53,20 @@ def a_web_page_runs_nothing():
     Client().say("show posted", "ERR missing")
 
 
+def piped(script):
+    """Returns the last line of each reply, to a client that sends this and then ends its input."""
+    client = Client()
+    client.socket.sendall(script.encode())
+    client.socket.shutdown(socket.SHUT_WR)
+    return [line for line in client.lines if not line.startswith("  ")]
+
+
+def a_file_with_no_final_newline():
+    replies = piped("record sketch L\nrest 1\nrest 2")
+    assert len(replies) == 3 and replies[2].startswith("ERR unfinished:"), replies
+    Client().say("show sketch", "OK sketch: 1 beat ")
+
+
 def largest_phrase():
     client = Client()
     client.say(f"define {SOUND} any -> same {SOUND}:30/31")
@@ -116,6 +130,7 @@ def longest_listings():
 with running_server():
     for check in [
         a_web_page_runs_nothing,
+        a_file_with_no_final_newline,
         largest_phrase,
         largest_searches,
         many_clients_fill_the_notebook,

@@ -90,6 +90,23 @@ test "a connection stays in its mode through a long rehearsal, and is closed aft
   })
 }
 
+test "she's told that half a line wasn't run, when it times out or the server stops" {
+  is_shutdown = each(false, true)
+  with_server(() => {
+    say_all(["record a L"])
+    _ = write_bytes("studio", "rest 1", 1s)
+    wait(4m + 50s)
+    expect not write_bytes("studio", "", 1s).is_closed()
+    if is_shutdown { send_sigterm() } else { wait(20s) }
+
+    reply = write_bytes("studio", "", 5s)
+    expect reply.bytes() == "ERR unfinished: your last line had no newline, so it wasn't run\n"
+      and reply.is_closed()
+    if is_shutdown { start([]) }
+    expect say("show a", on: "later").starts_with("OK a: 0 beats")
+  })
+}
+
 test "a shutdown doesn't wait for an idle client" {
   with_server(() => {
     expect write_bytes("studio", "", 1s).bytes() == greeting

@@ -67,6 +67,19 @@ def a_file_with_no_final_newline():
     Client().say("show sketch", "OK sketch: 1 beat ")
 
 
+def input_that_ends_anywhere():
+    """Each line that was begun gets one reply, and no part of a line is run as if it were whole."""
+    script = "rest 1/32\r\n \nrest 12\nundo\n"
+    for size in range(len(script) + 1):
+        *whole, rest = script[:size].split("\n")
+        commands = [line for line in whole if line.strip()]
+        replies = piped(f"record cut-{size} L\n{script[:size]}")[1:]
+        expected = ["OK"] * len(commands) + (["ERR"] if rest.strip() else [])
+        assert [reply.split()[0] for reply in replies] == expected, (script[:size], replies)
+        length = ["0", "1/32", "12 1/32", "1/32"][len(commands)]
+        Client().say(f"show cut-{size}", f"OK cut-{size}: {length} beat")
+
+
 def largest_phrase():
     client = Client()
     client.say(f"define {SOUND} any -> same {SOUND}:30/31")
@@ -130,6 +143,7 @@ def longest_listings():
 with running_server():
     for check in [
         a_web_page_runs_nothing,
+        input_that_ends_anywhere,
         a_file_with_no_final_newline,
         largest_phrase,
         largest_searches,

@@ -38,5 +38,6 @@
 - Each connection has its own mode. `record` and `bridge` switch it without a `done`, and the
   commands that belong to neither mode work in both. Several connections may record the same phrase.
 - A blank line gets no reply. A connection is closed after four silent hours, after a line that's
-  too long, or if its first line isn't a command.
+  too long or is left half sent for five minutes, or if its first word isn't a command.
+- A line is only run once its newline has come. If the connection ends first, she's told so.
 - `ERR storage` is the one error after which a line may have been saved all the same.

@@ -20,7 +20,7 @@ pub fn handle_connection(edit connection: listener.Connection) {
   var mode = Mode.browsing, is_first_line = true
   loop {
     connection.mark_idle()  // A shutdown doesn't wait for a connection that is between requests.
-    line = connection.read_line(max_line_size).utf8_lossy()
+    line = next_line(edit connection)
     if line.is_blank() { continue }
 
     reply = answer(edit mode, line, is_first_line)
@@ -28,6 +28,22 @@ pub fn handle_connection(edit connection: listener.Connection) {
     if reply.is_last { return }
     is_first_line = false
   }
+}
+
+// A line with no newline isn't run, since it may be only part of one, as `erase verse` is of
+// `erase verse-2`.
+fn next_line(edit connection: listener.Connection) -> Text {
+  line = connection.read_line(max_line_size) catch reason {
+    if reason is :closed | :idle | :draining and not connection.buffered().trim().is_empty() {
+      connection.send("ERR unfinished: your last line had no newline, so it wasn't run\n")
+      connection.flush()
+      connection.mark_idle()  // Otherwise the reply would count as cut off, and be lost in a reset.
+    }
+
+    fail reason
+  }
+
+  line.utf8_lossy()
 }
 
 data Reply { text: Text, is_last: Bool = false }

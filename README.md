@@ -83,6 +83,8 @@ spaces, and then `OK …`, or else it's one line of `ERR code: reason`. Capitals
 
 There's room for 1,000 steps and 10,000 phrases. A step or a rhythm has up to 64 sounds, a phrase up
 to 5,000 sounds and rests, and each lasts up to 5,000 beats. A line has up to 8,192 bytes.
+The notebook is held in memory, where the largest phrase takes about 1.6 MB. When memory is full, a
+line that adds to it gets `ERR storage`.
 
 ## What's proved
 The proofs don't cover how a line is read as a command, or how its reply is put in words.
@@ -92,8 +94,8 @@ The proofs don't cover how a line is read as a command, or how its reply is put 
   so one that needs a free foot is never accepted on a foot that has weight on it. Any other move is
   accepted if the phrase has room.
 - **Adding and undoing.** Adding a phrase adds just its own moves, on the same feet, and leaves you
-  where it does. It's accepted exactly when you're in its first stance and there's room. Undoing
-  takes back the last move and nothing else.
+  where it does. It's refused unless you're in its first stance, and then accepted if there's room.
+  Undoing takes back the last move and nothing else.
 - **Time.** A fraction is kept exactly or refused, and never refused for splitting the beat into 36
   parts or fewer, or into 48, 64 or 128. The sounds of a step or a rhythm fall at the times that its
   notes give. A phrase lasts the sum of its moves, and each sound gets the count that it's heard on,
@@ -110,7 +112,7 @@ The proofs don't cover how a line is read as a command, or how its reply is put 
 - **A refused line** leaves you in the same mode, with the same offers, and has the store discard
   its edits. A command makes at most one change, and one that edits the notebook only gets `OK` once
   the store has kept it. Saving a new phrase never replaces another. Defining or forgetting a step,
-  or saving or erasing a phrase, leaves all the others alone.
+  saving a new phrase or erasing one leaves all the others alone.
 
 The proofs take the store's word that it saves, reads and discards rows as it says. They also share
 a few one-line definitions with the code: what a foot bears in each stance, a phrase's last stance,
@@ -121,14 +123,16 @@ A step or a phrase that's read back from disk is checked against its rules again
 can't rule out an overflow or a bad index, it checks for one, and never carries on with a wrong value.
 
 ## What's only tested
-- Reading lines, writing replies (including a count's spoken name), switching modes, and that each
-  command passes the right phrases and steps to the proved code and saves its answer. Random
-  sessions on two connections are compared, after every line, with a plain notebook that shares no
-  code with the server. That takes its offers from the server.
+- Reading lines, writing replies (including a move's bar and a count's spoken name), switching
+  modes, and that each command passes the right phrases and steps to the proved code and saves its
+  answer. Random sessions on two connections are compared, after every line, with a plain notebook
+  that shares no code with the server. That takes its offers from the server.
+- That entering moves, `add` and `undo` change only the phrase that you're recording.
 - That no offer comes twice, and the order of those with equally few steps. The search is compared
   with a slow one that tries everything, on steps of up to 64 sounds.
 - That a valid command is accepted, beyond the cases above, such as a new step or a new phrase.
-- Paging through the offers, and the reason that you're given when there are none.
-- That an accepted line survives a crash, a power loss or a bad disk, and that several connections
-  can work at once.
+- Showing the offers and paging through them, and the reason that you're given when there are none.
+- That an accepted line survives a crash, a power loss or a failing write, and that several
+  connections can work at once. There's just one copy, so back up the data folder: if a file in it is
+  cut short after a crash, the server starts without the lines that were cut.
 - The largest sizes, which test/run.py tries on the built server.

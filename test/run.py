@@ -1,9 +1,10 @@
 #!/usr/bin/env python3
-"""Tries the built server at its largest sizes, with many clients, and across a kill."""
+"""Tries the built server at its largest sizes, with many clients, across a kill, and on old data."""
 import contextlib
 import os
 import socket
 import subprocess
+import tarfile
 import time
 from concurrent.futures import ThreadPoolExecutor
 
@@ -140,6 +141,40 @@ def longest_listings():
     assert len(client.say("mirror wide as image")) == len(client.say("show wide")) == 4938
 
 
+def the_old_notebook_is_whole():
+    """These are the replies of the program that wrote it."""
+    client = Client()
+    assert client.say("steps") == [
+        "  hop standing -> same hop:1/3\n",
+        "  shuffle free -> same brush:1/3 spank:1/3\n",
+        "  step free,both -> standing step:1/3\n",
+        "OK 3 steps\n",
+    ]
+    verse = [
+        "  1:1      R shuffle  brush@1 spank@1trip  on L\n",
+        "  1:1let   L hop      hop@1let             on L\n",
+        "  1:2      R step     step@2               on R\n",
+        "  1:2trip  rest 2/3                        on R\n",
+        "  1:3      L shuffle  brush@3 spank@3trip  on R\n",
+        "  1:3let   L step     step@3let            on L\n",
+        "OK verse: 3 beats in 4, from 1:1 on L to 1:4 on L\n",
+    ]
+    assert client.say("show verse") == verse
+    answer = [line.translate(str.maketrans("LR", "RL")).replace("verse", "answer") for line in verse]
+    assert client.say("show answer") == answer
+    client.say("bridge verse to answer")
+    assert client.say("rhythm 1/3 1/3 1/3") + client.say("more") == [
+        "  1. R shuffle  R step\n",
+        "  2. R step  L shuffle\n",
+        "  3. L hop  L hop  R step\n",
+        "  4. L hop  R step  R hop\n",
+        "  5. R step  R hop  R hop\n",
+        "OK offers 1 to 5 of 6, filling 1 beat\n",
+        "  6. R step  L step  R step\n",
+        "OK offers 6 to 6 of 6, filling 1 beat\n",
+    ]
+
+
 with running_server():
     for check in [
         a_web_page_runs_nothing,
@@ -162,3 +197,10 @@ with running_server() as restarted:
 
 with running_server("small", STET_MEMORY="64M"):  # That's room for about one connection.
     longest_listings()
+
+# The last version without ranges wrote this, from README.md's session up to its `mirror`.
+with tarfile.open(os.path.join(os.path.dirname(__file__), "before-ranges.tar.gz")) as archive:
+    archive.extractall("old")
+
+with running_server("old"):
+    the_old_notebook_is_whole()

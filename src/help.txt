@@ -1,10 +1,12 @@
 Steps
-  define NAME NEEDS -> LEAVES SOUND:BEATS ...
+  define NAME NEEDS -> LEAVES SOUND:BEATS ... [range SHORTEST to LONGEST]
       NEEDS is what the dancing foot bears first: free, standing or both
       (on both feet), several of those joined by commas, or any.
       LEAVES is what it bears afterward: free, standing, both or same.
       For example: define flap free,both -> standing brush:1/3 step:2/3
       A silence is rest:BEATS.
+      With a range, such as range 1/4 to 2/3, each sound may last any
+      number of beats in it. Without one, each has only its own length.
   steps                  list them
   forget STEP            remove one
 Recording

@@ -449,6 +449,32 @@ test "each mode's commands work only in it, and a refused line doesn't change th
   })
 }
 
+// ## Ranges
+
+fn define_with_ranges() {
+  say_all([
+    "define shuffle free -> same brush:1/2 spank:1/2 range 1/4 to 2/3",
+    "define step free,both -> standing step:1/2 range 1/3 to 1",
+    "define hop standing -> same hop:1/2",
+  ])
+}
+
+test "a range is listed with its step, until a new definition replaces it" {
+  with_server(() => {
+    define_with_ranges()
+    expect say("define flap free -> standing brush:1/3 step:2/3 range 1/2 to 1")
+      .starts_with("ERR range:")
+    expect say("steps") == """
+        hop standing -> same hop:1/2
+        shuffle free -> same brush:1/2 spank:1/2 range 1/4 to 2/3
+        step free,both -> standing step:1/2 range 1/3 to 1
+      OK 3 steps
+      """
+    say_all(["define step free,both -> standing step:1/2"])
+    expect say("steps").ends_with("standing step:1/2\nOK 3 steps")
+  })
+}
+
 // ## Every kind of edit, when things fail
 
 fn whole_notebook(on: Str) -> Text {

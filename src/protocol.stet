@@ -4,10 +4,11 @@ import ./beats { Length }
 import ./names { Name }
 import ./refusal { Refusal }
 import ./rhythm { Note, Rhythm }
-import ./steps { Step }
+import ./steps { Range, Step }
 import ./weight { Foot, Footwork, Load, Stance }
 
 const usual_meter = 4
+const define_form = "define NAME NEEDS -> LEAVES SOUND:BEATS ... [range SHORTEST to LONGEST]"
 const record_form = "record NAME STANCE [in METER] [from COUNT]"
 const keep_form = "keep NUMBER as NAME"
 const moves_form = "each move as L STEP, R STEP or rest BEATS"
@@ -42,7 +43,7 @@ pub fn parse(line: Str) -> Command {
   match words {
     ["define", name, needs, "->", leaves, _, ..] =>
       :define(parse_step(parse_name(name), parse_footwork(needs, leaves), words[5..]))
-    ["define", ..] => fail Refusal.usage("define NAME NEEDS -> LEAVES SOUND:BEATS ...")
+    ["define", ..] => fail Refusal.usage(define_form)
     ["steps"] => :list_steps
     ["forget", name] => :forget(parse_name(name))
     ["forget", ..] => fail Refusal.usage("forget STEP")
@@ -93,15 +94,32 @@ fn parse_footwork(needs: Str, leaves: Str) -> Footwork {
 }
 
 fn parse_step(name: Name, footwork: Footwork, words: [Str]) -> Step {
+  range_at = words.find("range") else words.size
+  if range_at == 0 { fail Refusal.usage(define_form) }
+
   var sounds = List<Name>(), notes = List<Note>()
-  for word in words {
+  for word in words[..range_at] {
     (sound, some(length)) = word.cut(':') else fail Refusal.usage("each sound as SOUND:BEATS")
     is_rest = sound == "rest"
     if not is_rest { sounds.push(parse_name(sound)) }
     notes.push(Note { length: beats.parse(length), is_rest })
   }
 
-  Step { name, footwork, rhythm: Rhythm(notes), sounds }
+  rhythm = Rhythm(notes)
+  range = parse_range(words[range_at..])
+  if range is some(given) and not given.covers(rhythm) { fail Refusal.outside_range(name) }
+  Step { name, footwork, rhythm, sounds, range }
+}
+
+fn parse_range(words: [Str]) -> Range? {
+  match words {
+    [] => none
+    ["range", shortest, "to", longest] => Range {
+      shortest: beats.parse(shortest),
+      longest: beats.parse(longest),
+    }
+    else => fail Refusal.usage(define_form)
+  }
 }
 
 // ## Phrases

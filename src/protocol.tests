@@ -8,6 +8,9 @@ test "a definition reads back as it was written" {
     "shuffle free -> same brush:1/3 spank:2/3",
     "flap free,both -> standing brush:1/4 step:3/4",
     "jump any -> both rest:1/2 land:3/2",
+    "shuffle free -> same brush:1/4 spank:2/3 range 1/4 to 2/3",
+    "pull standing -> same rest:2 pull:1/3 range 1/4 to 1/2",
+    "range any -> same range:1 to:1 range 1 to 1",
   )
   expect read_back(definition) == definition
 }
@@ -26,6 +29,37 @@ expect parse("define hop standing -> same hop:0") fails :bad_length
 expect parse("define pose any -> same rest:1") fails :silent
 expect parse("define roll any -> same{" tap:1/8".repeat(65)}") fails :over_limit(64, _)
 expect parse("define slow any -> same tap:5000 tap:1") fails :over_limit(5_000, _)
+
+// A silence after a sound belongs to that sound, so the range has to cover both.
+expect read_back("heel any -> same heel:1/8 rest:3/8 RANGE 2/4 to 6/3")
+  == "heel any -> same heel:1/2 range 1/2 to 2"
+
+test "a range has to include each of a step's own lengths" {
+  sounds = each(
+    "a:1/3 b:2/3 range 1/2 to 1",
+    "a:1/3 b:2/3 range 1/3 to 1/2",
+    "a:1/2 rest:1/2 b:1/2 range 1/2 to 2/3",
+    "a:1/2 rest:1/2 range 1/2 to 2/3",
+    "a:1/2 range 1 to 1/4",
+  )
+  expect parse("define x any -> same {sounds}") fails :outside_range("x")
+}
+
+test "a range is written once, after the sounds" {
+  ending = each(
+    "range 1 to 2",
+    "a:1 range",
+    "a:1 range 1 2",
+    "a:1 range 1 to",
+    "a:1 range 1 to 2 b:1",
+    "a:1 range 1 to 2 range 1 to 2",
+  )
+  expect parse("define x any -> same {ending}") fails :usage(_)
+}
+
+expect parse("define x any -> same a:1 range 0 to 1") fails :bad_length
+expect parse("define x any -> same a:1 range 1/37 to 1") fails :inexact(1, 37)
+expect parse("define x any -> same a:1 range 1 to 5001") fails :over_limit(5_000, _)
 
 expect parse("record a L in 3 from 3&")
   == :record("a", Count { meter: 3, offset: beats.parse("5/2") }, :left)

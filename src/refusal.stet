@@ -14,6 +14,7 @@ pub type Refusal =
   | bad_count
   | inexact(numerator: u64, denominator: u64)
   | silent
+  | outside_range(step: Name)
   | misstep(foot: Foot, step: Name, needs: List<Load>, stance: Stance)
   | not_ready(needed: Stance, stance: Stance)
   | no_such_step(Name)
@@ -42,6 +43,7 @@ pub fn Refusal.explain(self) -> Text {
     :inexact(numerator, denominator) =>
       "inexact: {numerator}/{denominator} divides the beat too finely to be kept exactly"
     :silent => "silent: there has to be at least one sound"
+    :outside_range(step) => "range: the range has to go from shortest to longest, and include each of {step}'s own lengths"
     :misstep(foot, step, needs, stance) => {
       wanted = needs.map(load => need_in_words(foot, load)).join(" or ")
       "stance: {foot.letter} {step} needs {wanted}, but you'd be standing on {stance.label}"

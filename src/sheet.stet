@@ -22,6 +22,10 @@ pub fn definition(step: Step) -> Text {
     line.add(" {sound}:{beats.fraction(step.rhythm.time_after(i))}")
   }
 
+  if step.range is some(range) {
+    line.add(" range {beats.fraction(range.shortest)} to {beats.fraction(range.longest)}")
+  }
+
   line
 }
 

@@ -8,7 +8,7 @@ import ./bars { Count }
 import ./beats { Ticks }
 import ./phrases { Entry, Move, Phrase, sounds_of }
 import ./rhythm { Rhythm }
-import ./steps { Step }
+import ./steps { Step, TimedStep }
 import ./weight { Foot, Stance }
 
 pub data Gap { count: Count, from: Stance, to: Stance, rhythm: Rhythm }
@@ -61,15 +61,19 @@ pub spec fn sounds_just(bridge: Phrase, rhythm: Rhythm) -> Bool {
 
 pub spec fn uses_only(bridge: Phrase, vocabulary: [Step]) -> Bool {
   every entry in bridge.entries {
-    if entry.move is :dance(_, step) { vocabulary.has(step) }
+    if entry.move is :dance(_, timed) { vocabulary.has(timed.step) }
   }
 }
 
-// A phrase's steps, each with its foot. In a bridge, these settle where the rests go.
-pub spec fn danced(phrase: Phrase) -> [Move] { steps_in(phrase.entries) }
+pub data Choice { foot: Foot, step: Step }
 
-spec fn steps_in(entries: [Entry]) -> [Move] {
-  entries.map(entry => entry.move).filter(move => move is :dance(_, _))
+// A phrase's steps, each with its foot. In a bridge, these settle the lengths and the rests.
+pub spec fn danced(phrase: Phrase) -> [Choice] { steps_in(phrase.entries) }
+
+spec fn steps_in(entries: [Entry]) -> [Choice] { entries.flat_map(entry => step_of(entry.move)) }
+
+spec fn step_of(move: Move) -> [Choice] {
+  if move is :dance(foot, timed) { [Choice { foot, step: timed.step }] } else { [] }
 }
 
 pub spec fn is_shortest_first(offers: [Phrase]) -> Bool {
@@ -79,12 +83,12 @@ pub spec fn is_shortest_first(offers: [Phrase]) -> Bool {
 }
 
 // These steps are offered, unless the list is full of bridges that have no more steps.
-pub spec fn accounts_for(offers: [Phrase], limit: Int, steps: [Move]) -> Bool {
+pub spec fn accounts_for(offers: [Phrase], limit: Int, steps: [Choice]) -> Bool {
   is_offered(offers, steps)
     or (offers.size == limit and every offer in offers { danced(offer).size <= steps.size })
 }
 
-spec fn is_offered(offers: [Phrase], steps: [Move]) -> Bool {
+spec fn is_offered(offers: [Phrase], steps: [Choice]) -> Bool {
   any offer in offers { danced(offer) == steps }
 }
 
@@ -252,8 +256,8 @@ fn Search.complete(self, begun: Phrase, sound: Size, steps: Size, edit found: Li
       if found.size >= @limit { return }
       next = Place { sound, time, stance: begun.last_stance() }.after(foot, step) else continue
       if not @deadlines.can_finish(@gap, next, steps - 1) { continue }
-      longer = followed_by(rested_until(begun, time), :dance(foot, copy step))
-      prove danced(longer) == danced(begun) + [:dance(foot, step)]
+      longer = followed_by(rested_until(begun, time), :dance(foot, TimedStep(step, step.rhythm)))
+      prove danced(longer) == danced(begun) + [Choice { foot, step }]
       prove every route: Route {
         if @is_way_on(route, begun, sound, steps) and route.opens_with([step], [foot]) {
           @is_way_on(route.onward(@gap), longer, next.sound, steps - 1)
@@ -273,7 +277,7 @@ fn rested_until(phrase: Phrase, time: Ticks) -> Phrase {
 
 fn followed_by(phrase: Phrase, move: Move) -> Phrase {
   claim heard(result.entries) == heard(phrase.entries) + sounds_of(move, result.length())
-  claim danced(result) == danced(phrase) + if move is :dance(_, _) { [move] } else { [] }
+  claim danced(result) == danced(phrase) + step_of(move)
 
   var longer = phrase
   longer.push(move) catch _ {

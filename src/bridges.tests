@@ -92,7 +92,7 @@ fn all_ways(left: Str, from: Stance, to: Stance, pictured: [(Text, Step)]) -> Li
 fn way_of(bridge: Phrase) -> Text {
   var way = ""
   for entry in bridge.entries {
-    if entry.move is :dance(foot, step) { way.add("{step.name}{foot.letter} ") }
+    if entry.move is :dance(foot, timed) { way.add("{timed.step.name}{foot.letter} ") }
   }
 
   way

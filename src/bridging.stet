@@ -36,8 +36,8 @@ spec fn Bridging.is_connected_by(self, bridge: Phrase, book: Notebook) -> Bool {
 
 spec fn uses_her_steps(bridge: Phrase, book: Notebook) -> Bool {
   every entry in bridge.entries {
-    if entry.move is :dance(_, step) {
-      any name: Name { book.saved_step(name) == step }
+    if entry.move is :dance(_, timed) {
+      any name: Name { book.saved_step(name) == timed.step }
     }
   }
 }
@@ -143,7 +143,7 @@ pub fn Bridging.choose(self, book: Notebook, number: Int) -> Phrase {
     and bridge.last_stance() == book.phrase(@to).first_stance
   vocabulary = book.vocabulary()
   has_old_step =
-    bridge.entries.any(entry => entry.move is :dance(_, step) and not vocabulary.has(step))
+    bridge.entries.any(entry => entry.move is :dance(_, timed) and not vocabulary.has(timed.step))
   if not still_connects or has_old_step { fail Refusal.stale_offer }
   bridge
 }

@@ -111,6 +111,7 @@ fn Mode.phrase_being_recorded(self) -> Name {
 
 fn enter(name: Name, cues: [Cue]) -> Text {
   phrase = notebook.change(book => {
+    // The whole line's lengths are checked before any of its stances.
     moves = cues.map(cue => look_up(book, cue))
     edit recorded = book.phrase_to_edit(name)
     for move in moves { recorded.push(move) }
@@ -122,7 +123,7 @@ fn enter(name: Name, cues: [Cue]) -> Text {
 
 fn look_up(book: Notebook, cue: Cue) -> Move {
   match cue {
-    :dance(foot, step) => :dance(foot, book.step(step))
+    :dance(foot, step, lengths) => :dance(foot, book.step(step).timed(lengths))
     :rest(length) => :rest(length)
   }
 }

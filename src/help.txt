@@ -15,6 +15,8 @@ Recording
       A COUNT is like 2, 2e, 2&, 2a, 2trip, 2let or 2+1/5.
   record PHRASE          carry on with one that you have
   R STEP, L STEP         dance a step with that foot
+  R STEP:BEATS,BEATS     give each sound a length, as in R shuffle:2/3,1/3
+  R STEP:BEATS           give them all one, as in R shuffle:1/3
   rest BEATS             wait (a line can have several steps and rests)
   add PHRASE             dance the whole of another phrase
   undo                   take back the last step or rest

@@ -475,6 +475,70 @@ test "a range is listed with its step, until a new definition replaces it" {
   })
 }
 
+// Phrase a leaves her on L at count 4, and its mirror b begins on R at count 1.
+fn record_with_lengths() {
+  define_with_ranges()
+  say_all([
+    "record a L",
+    "R shuffle:2/3,1/3 R step:1 L shuffle:1/4,1/4 L step:1/2",
+    "mirror a as b",
+  ])
+}
+
+test "moves are counted at the lengths that she gives, if their steps allow them" {
+  with_server(() => {
+    define_with_ranges()
+    say_all(["record a L"])
+    expect say("R shuffle:2/3,1/3 R step:1 L shuffle:1/4,1/4 L step:1/2") == """
+        1:1   R shuffle:2/3,1/3  brush@1 spank@1let  on L
+        1:2   R step:1           step@2              on R
+        1:3   L shuffle:1/4      brush@3 spank@3e    on R
+        1:3&  L step             step@3&             on L
+      OK a: on L at count 4, 1 beat left in bar 1
+      """
+
+    original = say("show a")
+    for line in [
+      "R shuffle R step:1/4",
+      "R shuffle:1/3,1/3,1/3",
+      "L hop:1/3",
+      "L shuffle:1",
+      "L shuffle R step:1/4",
+    ] {
+      expect say(line).starts_with("ERR range:")
+    }
+
+    expect say("R step:18/37").starts_with("ERR inexact:")
+    expect say("show a") == original
+    expect say("mirror a as b") == """
+        1:1   L shuffle:2/3,1/3  brush@1 spank@1let  on R
+        1:2   L step:1           step@2              on L
+        1:3   R shuffle:1/4      brush@3 spank@3e    on L
+        1:3&  R step             step@3&             on R
+      OK b: 3 beats in 4, from 1:1 on R to 1:4 on R
+      """
+  })
+}
+
+test "a phrase keeps its lengths through a narrower range, a power failure and an add" {
+  with_server(() => {
+    record_with_lengths()
+    original = say("show a")
+    say_all([
+      "define shuffle free -> same brush:2/3 spank:1/3",
+      "define step free,both -> standing step:1 range 1 to 1",
+    ])
+    power_loss()
+    start([])
+    expect say("show a", on: "later") == original
+
+    _ = say("record c L\nadd a", on: "later")
+    expect say("show c", on: "later").replace("OK c", "OK a") == original
+    expect say("undo", on: "later").starts_with("  took back L step\n")
+    expect say("undo", on: "later").starts_with("  took back L shuffle:1/4\n")
+  })
+}
+
 // ## Every kind of edit, when things fail
 
 fn whole_notebook(on: Str) -> Text {

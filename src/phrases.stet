@@ -3,24 +3,24 @@ import server/store
 import ./bars { Count }
 import ./beats { Length, Ticks }
 import ./refusal { Refusal }
-import ./steps { Step }
+import ./steps { TimedStep }
 import ./weight { Foot, Stance }
 
 const max_notes = 5_000
 
 // A move has its own copy of its step, so that redefining the step can't break a phrase.
-pub type Move = dance(foot: Foot, step: Step) | rest(Length)
+pub type Move = dance(foot: Foot, timed: TimedStep) | rest(Length)
 
 pub fn Move.length(self) -> Ticks {
   match self {
-    :dance(_, step) => step.rhythm.length
+    :dance(_, timed) => timed.rhythm().length
     :rest(length) => length
   }
 }
 
 fn Move.note_count(self) -> Size {
   match self {
-    :dance(_, step) => step.sounds.size
+    :dance(_, timed) => timed.step.sounds.size
     :rest(_) => 1
   }
 }
@@ -28,7 +28,7 @@ fn Move.note_count(self) -> Size {
 // The time of each sound of a move that ends at this time.
 pub spec fn sounds_of(move: Move, ends: Int) -> [Int] {
   match move {
-    :dance(_, step) => step.rhythm.onsets.map(onset => ends - step.rhythm.length + onset)
+    :dance(_, timed) => timed.rhythm().onsets.map(onset => ends - timed.rhythm().length + onset)
     :rest(_) => []
   }
 }
@@ -54,7 +54,7 @@ pub Phrase is store.Row
 
 fn follows(entry: Entry, stance: Stance, time: Ticks) -> Bool {
   entry.ends - time == entry.move.length() and match entry.move {
-    :dance(foot, step) => step.footwork.stance_after(foot, stance) == entry.leaves
+    :dance(foot, timed) => timed.step.footwork.stance_after(foot, stance) == entry.leaves
     :rest(_) => stance == entry.leaves
   }
 }
@@ -100,8 +100,8 @@ pub fn Phrase.push(edit self, move: Move) {
 
   // A step is refused for her stance exactly when its foot doesn't bear what it needs.
   claim (fails Refusal(:misstep(_, _, _, _)))
-    == (move is :dance(foot, step)
-      and not step.footwork.needs.has(weight.load_on(foot, old @last_stance())))
+    == (move is :dance(foot, timed)
+      and not timed.step.footwork.needs.has(weight.load_on(foot, old @last_stance())))
 
   // Otherwise it's accepted, if the phrase has room for it.
   claim if not (fails Refusal(:misstep(_, _, _, _))) {
@@ -110,8 +110,8 @@ pub fn Phrase.push(edit self, move: Move) {
 
   stance = @last_stance()
   leaves = match move {
-    :dance(foot, step) => step.footwork.stance_after(foot, stance)
-      else fail Refusal.misstep(foot, step.name, step.footwork.needs, stance)
+    :dance(foot, timed) => timed.step.footwork.stance_after(foot, stance)
+      else fail Refusal.misstep(foot, timed.step.name, timed.step.footwork.needs, stance)
     :rest(_) => stance
   }
 
@@ -187,7 +187,7 @@ pub fn Phrase.mirrored(self) -> Phrase {
 
 fn Entry.mirrored(self) -> Entry {
   move: Move = match @move {
-    :dance(foot, step) => :dance(foot.other(), step)
+    :dance(foot, timed) => :dance(foot.other(), timed)
     :rest(length) => :rest(length)
   }
 
@@ -196,8 +196,8 @@ fn Entry.mirrored(self) -> Entry {
 
 spec fn is_on_other_foot(image: Move, original: Move) -> Bool {
   match original {
-    :dance(foot, step) =>
-      image is :dance(new_foot, new_step) and new_foot != foot and new_step == step
+    :dance(foot, timed) =>
+      image is :dance(new_foot, new_timed) and new_foot != foot and new_timed == timed
     :rest(_) => image == original
   }
 }

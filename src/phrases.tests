@@ -1,8 +1,8 @@
-import ./fixtures { standing_on, step }
+import ./fixtures { standing_on, timed }
 
 // Returns where a step leaves her from L, from R and from both, with "-" where it's refused.
 fn outcomes(foot: Foot, footwork: Str) -> Text {
-  move = Move.dance(foot, step("x {footwork} tap:1"))
+  move = Move.dance(foot, timed("x {footwork} tap:1"))
   Stance.all.map(stance => outcome(stance, move)).join(" ")
 }
 
@@ -22,10 +22,10 @@ expect outcomes(:left, "standing,both -> same") == "L - both"
 expect outcomes(:left, "any -> both") == "both both both"
 
 test "a step begins from the stance that the last one left, through a rest or an undo" {
-  shuffle = step("shuffle free -> same brush:1/3 spank:1/3")
+  shuffle = timed("shuffle free -> same brush:1/3 spank:1/3")
   var phrase = standing_on(:left)
   phrase.push(:dance(:right, shuffle))
-  phrase.push(:dance(:right, step("step free -> standing step:1/3")))
+  phrase.push(:dance(:right, timed("step free -> standing step:1/3")))
   phrase.push(:rest(beats.beat))
   expect phrase.length() == 2 * beats.beat
   expect phrase.push(:dance(:right, shuffle)) fails :misstep(:right, "shuffle", _, :right)
@@ -40,7 +40,7 @@ test "a phrase is limited in beats, and in sounds and rests" {
   long.push(:rest(5_000 * beats.beat))
   expect long.push(:rest(1)) fails :over_limit(5_000, "beats")
 
-  roll = step("roll any -> same{" tap:1/8".repeat(50)}")
+  roll = timed("roll any -> same{" tap:1/8".repeat(50)}")
   for _ in 0..100 { busy.push(:dance(:left, roll)) }
   expect busy.push(:rest(1)) fails :over_limit(5_000, "sounds and rests in a phrase")
 }

@@ -13,8 +13,8 @@ const record_form = "record NAME STANCE [in METER] [from COUNT]"
 const keep_form = "keep NUMBER as NAME"
 const moves_form = "each move as L STEP, R STEP or rest BEATS"
 
-// A move as she enters it, before its step is looked up.
-pub type Cue = dance(foot: Foot, step: Name) | rest(Length)
+// A move as she enters it, before its step is looked up. She needn't give any lengths.
+pub type Cue = dance(foot: Foot, step: Name, lengths: List<Length>) | rest(Length)
 
 pub type Command =
   | define(Step)
@@ -146,11 +146,17 @@ fn parse_meter(word: Str) -> Meter {
 
 fn parse_cue(words: [Str]) -> Cue {
   match words {
-    ["l", step] => :dance(:left, parse_name(step))
-    ["r", step] => :dance(:right, parse_name(step))
+    ["l", step] => parse_dance(:left, step)
+    ["r", step] => parse_dance(:right, step)
     ["rest", length] => :rest(beats.parse(length))
     else => fail Refusal.usage(moves_form)
   }
+}
+
+// Reads a step and any lengths, as in "shuffle" or "shuffle:2/3,1/3".
+fn parse_dance(foot: Foot, word: Str) -> Cue {
+  (step, lengths) = word.cut(':')
+  :dance(foot, parse_name(step), lengths?.split(',').map(beats.parse) else [])
 }
 
 // ## Bridges

@@ -70,9 +70,21 @@ expect parse("record a both in 65") fails :bad_meter
 expect parse("record a both in 3 from 4") fails :bad_count
 expect parse("record a both in") fails :usage(_)
 
-expect parse("R undo rest 1") == :enter([:dance(:right, "undo"), :rest(beats.beat)])
+expect parse("R undo rest 1") == :enter([:dance(:right, "undo", []), :rest(beats.beat)])
 expect parse("R hop L") fails :usage(_)
 expect parse("R hop hop L") fails :usage(_)
+
+expect parse("L a:1 R b:2,4/2") == :enter([
+  :dance(:left, "a", [beats.beat]),
+  :dance(:right, "b", [2 * beats.beat, 2 * beats.beat]),
+])
+
+test "each of a move's lengths is read as any other is" {
+  expect parse("R a:{each("", ",", "1,", ",1", "0", "1:1", "1,x")}") fails :bad_length
+}
+
+expect parse("R :1") fails :bad_name
+expect parse("R a:1,5001") fails :over_limit(5_000, _)
 
 expect parse("undo 3") fails :usage("undo by itself")
 expect parse("keep first as a") fails :usage(_)

@@ -1,6 +1,8 @@
 // Why a line was refused, and how that's put to the dancer. A refused line changes nothing.
 import ./bars
+import ./beats
 import ./names { Name }
+import ./steps { Step }
 import ./weight { Foot, Load, Stance }
 
 pub type Refusal =
@@ -15,6 +17,7 @@ pub type Refusal =
   | inexact(numerator: u64, denominator: u64)
   | silent
   | outside_range(step: Name)
+  | not_allowed(Step)
   | misstep(foot: Foot, step: Name, needs: List<Load>, stance: Stance)
   | not_ready(needed: Stance, stance: Stance)
   | no_such_step(Name)
@@ -44,6 +47,7 @@ pub fn Refusal.explain(self) -> Text {
       "inexact: {numerator}/{denominator} divides the beat too finely to be kept exactly"
     :silent => "silent: there has to be at least one sound"
     :outside_range(step) => "range: the range has to go from shortest to longest, and include each of {step}'s own lengths"
+    :not_allowed(step) => "range: {step.name} {lengths_in_words(step)}"
     :misstep(foot, step, needs, stance) => {
       wanted = needs.map(load => need_in_words(foot, load)).join(" or ")
       "stance: {foot.letter} {step} needs {wanted}, but you'd be standing on {stance.label}"
@@ -61,6 +65,16 @@ pub fn Refusal.explain(self) -> Text {
     :stale_offer => "stale: a phrase or a step has changed, so give the rhythm again"
     :over_limit(limit, things) => "limit: there can be at most {limit} {things}"
   }
+}
+
+fn lengths_in_words(step: Step) -> Text {
+  allowed = if step.range is some(range) {
+    "lengths from {beats.fraction(range.shortest)} to {beats.fraction(range.longest)}"
+  } else {
+    "only {step.rhythm.lengths().map(beats.fraction).join(",")}"
+  }
+
+  "has {step.sounds.size.with_noun("sound", "sounds")}, and allows {allowed}"
 }
 
 fn need_in_words(foot: Foot, load: Load) -> Text {

@@ -58,3 +58,29 @@ spec fn sound_times(notes: [Note]) -> [Int] {
 pub fn Rhythm.time_after(self, sound: Size) -> Ticks {
   (@onsets.get(sound + 1) else @length) - @onsets[sound]
 }
+
+pub fn Rhythm.lengths(self) -> List<Ticks> {
+  List.filled_by(@onsets.size, sound => @time_after(sound))
+}
+
+// Returns this rhythm with a new length for each sound. An opening silence stays as it is.
+pub fn Rhythm.with_lengths(self, lengths: [Length]) -> Rhythm {
+  require lengths.size == @onsets.size
+
+  claim succeeds == (@onsets[0] + lengths.sum() <= 5_000 * beats.beat)
+  claim if succeeds {
+    result.onsets.size == lengths.size and result.onsets[0] == @onsets[0]
+  }
+
+  claim if succeeds {
+    every sound, length in lengths { result.time_after(sound) == length }
+  }
+
+  var onsets = List<Ticks>(), ends = @onsets[0]
+  for length in lengths {
+    onsets.push(ends)
+    ends = beats.add(ends, length)
+  }
+
+  Rhythm { onsets, length: ends }
+}

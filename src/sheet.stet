@@ -3,7 +3,7 @@ import ./bars { Count }
 import ./beats
 import ./names { Name }
 import ./phrases { Entry, Move, Phrase, sounds_of }
-import ./steps { Step }
+import ./steps { Step, TimedStep }
 import ./weight { Footwork, Load }
 
 const max_column_width = 80
@@ -37,9 +37,17 @@ fn footwork_text(footwork: Footwork) -> Text {
 
 pub fn move_text(move: Move) -> Text {
   match move {
-    :dance(foot, step) => "{foot.letter} {step.name}"
+    :dance(foot, timed) => "{foot.letter} {timed.step.name}{lengths_text(timed)}"
     :rest(length) => "rest {beats.fraction(length)}"
   }
+}
+
+// Writes as few lengths as give this timing.
+fn lengths_text(timed: TimedStep) -> Text {
+  if timed.rhythm() == timed.step.rhythm { return "" }
+  lengths = timed.rhythm().lengths()
+  if lengths.all(length => length == lengths[0]) { return ":{beats.fraction(lengths[0])}" }
+  ":{lengths.map(beats.fraction).join(",")}"
 }
 
 // Writes a phrase's moves as she would enter them.
@@ -82,15 +90,15 @@ fn counted_sounds(entry: Entry, first_count: Count) -> List<(Name, Count)> {
     first_count.reaches(result[i].1, time)
   }
 
-  claim if entry.move is :dance(_, step) {
-    every i, sound in step.sounds { result[i].0 == sound }
+  claim if entry.move is :dance(_, timed) {
+    every i, sound in timed.step.sounds { result[i].0 == sound }
   }
 
-  :dance(_, step) = entry.move else return []
-  starts = entry.ends - step.rhythm.length
+  :dance(_, timed) = entry.move else return []
+  starts = entry.ends - timed.rhythm().length
   List.filled_by(
-    step.sounds.size,
-    i => (step.sounds[i], first_count.advance(starts + step.rhythm.onsets[i]).1),
+    timed.step.sounds.size,
+    i => (timed.step.sounds[i], first_count.advance(starts + timed.rhythm().onsets[i]).1),
   )
 }
 

@@ -12,7 +12,7 @@ fn phrase_of(drawn: [DrawnStep]) -> Phrase {
   for step in drawn {
     name = "x".repeat(step.name_size)
     sounds = " {name}:1/{step.parts}".repeat(step.sounds)
-    phrase.push(:dance(:right, fixtures.step("{name} any -> same{sounds}")))
+    phrase.push(:dance(:right, fixtures.timed("{name} any -> same{sounds}")))
     phrase.push(:rest(beats.beat))
   }
 

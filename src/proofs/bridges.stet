@@ -6,15 +6,15 @@ part of bridges
 
 // A place partway through a bridge, and the steps to dance from there. Each waits until its sounds
 // are due.
-spec data Route { sound: Int, time: Int, stance: Stance, steps: List<Move> }
+spec data Route { sound: Int, time: Int, stance: Stance, steps: List<Choice> }
 
 spec fn Route.finishes(self, gap: Gap, vocabulary: [Step]) -> Bool {
   claim if result { @sound + @steps.size <= gap.rhythm.onsets.size }
   decreases @steps.size
 
-  first = @steps.first() else return @sound == gap.rhythm.onsets.size and @stance == gap.to
-  first is :dance(foot, step)
-    and vocabulary.has(step)
+  Choice { foot, step } =
+    @steps.first() else return @sound == gap.rhythm.onsets.size and @stance == gap.to
+  vocabulary.has(step)
     and lines_up(step.rhythm, gap.rhythm, @sound)
     and @time <= due(step.rhythm, gap.rhythm, @sound)
     and step.footwork.stance_after(foot, @stance) is not none
@@ -23,7 +23,7 @@ spec fn Route.finishes(self, gap: Gap, vocabulary: [Step]) -> Bool {
 
 // What's left of a route after its first step.
 spec fn Route.onward(self, gap: Gap) -> Route {
-  some(:dance(foot, step)) = @steps.first() else return self
+  Choice { foot, step } = @steps.first() else return self
   Route {
     sound: @sound + step.rhythm.onsets.size,
     time: due(step.rhythm, gap.rhythm, @sound) + step.rhythm.length,
@@ -34,7 +34,7 @@ spec fn Route.onward(self, gap: Gap) -> Route {
 
 // Whether its first step is one of these, on one of these feet.
 spec fn Route.opens_with(self, steps: [Step], feet: [Foot]) -> Bool {
-  @steps.first() is some(:dance(foot, step)) and steps.has(step) and feet.has(foot)
+  @steps.first() is some(Choice { foot, step }) and steps.has(step) and feet.has(foot)
 }
 
 // ## The deadlines
@@ -110,8 +110,7 @@ spec fn Deadlines.allows_step_before(
         and route.time <= place.time
         and route.stance == place.stance
         and route.opens_with([step], feet)
-        and route.steps[0] is :dance(foot, _)
-        and step.footwork.stance_after(foot, route.stance) is not none
+        and step.footwork.stance_after(route.steps[0].foot, route.stance) is not none
         and route.steps.size <= most_steps
         and route.onward(gap).sound + route.steps.size - 1 <= gap.rhythm.onsets.size
         and onward.allows_route(gap, route.onward(gap)) {
@@ -194,9 +193,9 @@ proof fn a_bridge_follows_its_route(bridge: Phrase, moves: Size, gap: Gap, vocab
   route = route_of(bridge, moves)
   prove heard(bridge.entries[..moves + 1])
     == heard(bridge.entries[..moves]) + sounds_of(entry.move, entry.ends)
-  if entry.move is :dance(_, step) {
-    prove due(step.rhythm, gap.rhythm, route.sound) == route.time
-    prove route.steps == [entry.move] + route_of(bridge, moves + 1).steps
+  if entry.move is :dance(_, timed) {
+    prove due(timed.step.rhythm, gap.rhythm, route.sound) == route.time
+    prove route.steps == step_of(entry.move) + route_of(bridge, moves + 1).steps
     prove route.onward(gap) == route_of(bridge, moves + 1)
   } else {
     prove route.steps == route_of(bridge, moves + 1).steps

@@ -2,6 +2,9 @@
 //
 // A search first works back from the rhythm's end, to learn from where a bridge can still be
 // finished. It then builds bridges from the start, and so never follows a dead end.
+//
+// A step fits just if it does with its last sound at its shortest, so that's how it's tried. That
+// sound's length is settled once it's known what comes next.
 part proofs/bridges
 
 import ./bars { Count }
@@ -101,39 +104,47 @@ spec fn heard(entries: [Entry]) -> [Int] {
 // ## Fitting one step
 
 // Returns when a step has to start, for its sounds to be the rhythm's own from `sound` on. Returns
-// none if they don't line up, or if the step would reach outside the rhythm.
-fn start_time(step: Rhythm, rhythm: Rhythm, sound: Size) -> Ticks? {
+// none if it doesn't allow the lengths between them, or if it would reach outside the rhythm.
+fn start_time(step: Step, rhythm: Rhythm, sound: Size) -> Ticks? {
   claim (result is not none) == lines_up(step, rhythm, sound)
   claim if result is some(starts) { starts == due(step, rhythm, sound) }
 
-  if sound + step.onsets.size > rhythm.onsets.size { return none }
-  starts = rhythm.onsets[sound] - step.onsets[0]
-  if starts < 0 or starts + step.length > rhythm.length { return none }
-  for i, onset in step.onsets {
-    if starts + onset != rhythm.onsets[sound + i] { return none }
+  last = step.sounds.size - 1
+  if sound + last >= rhythm.onsets.size { return none }
+  starts = rhythm.onsets[sound] - step.rhythm.onsets[0]
+  if starts < 0 or rhythm.onsets[sound + last] + step.shortest(last) > rhythm.length { return none }
+  for i in 0..last {
+    if not step.allows(i, rhythm.time_after(sound + i)) { return none }
   }
 
   starts
 }
 
-spec fn due(step: Rhythm, rhythm: Rhythm, sound: Int) -> Int {
-  (rhythm.onsets.get(sound) else 0) - step.onsets[0]
+spec fn due(step: Step, rhythm: Rhythm, sound: Int) -> Int {
+  (rhythm.onsets.get(sound) else 0) - step.rhythm.onsets[0]
 }
 
-spec fn lines_up(step: Rhythm, rhythm: Rhythm, sound: Int) -> Bool {
-  starts = due(step, rhythm, sound)
-  0 <= sound <= rhythm.onsets.size - step.onsets.size
-    and 0 <= starts <= rhythm.length - step.length
-    and every i, onset in step.onsets { starts + onset == rhythm.onsets[sound + i] }
+spec fn earliest_end(step: Step, rhythm: Rhythm, sound: Int) -> Int {
+  last = step.sounds.size - 1
+  (rhythm.onsets.get(sound + last) else 0) + step.shortest(last)
+}
+
+spec fn lines_up(step: Step, rhythm: Rhythm, sound: Int) -> Bool {
+  0 <= sound <= rhythm.onsets.size - step.sounds.size
+    and 0 <= due(step, rhythm, sound)
+    and earliest_end(step, rhythm, sound) <= rhythm.length
+    and every i in 0..step.sounds.size - 1 { step.allows(i, rhythm.time_after(sound + i)) }
 }
 
 // A place partway through a bridge. `sound` is the first of the rhythm's that is still to come.
 data Place { sound: Size, time: Ticks, stance: Stance }
 
-fn Place.after(self, foot: Foot, step: Step) -> Place? {
+// The earliest place after a step that lines up with the rhythm here.
+fn Place.after(self, foot: Foot, step: Step, rhythm: Rhythm) -> Place? {
+  last = step.sounds.size - 1
   Place {
-    sound: @sound + step.rhythm.onsets.size,
-    time: @time + step.rhythm.length,
+    sound: @sound + step.sounds.size,
+    time: rhythm.onsets[@sound + last] + step.shortest(last),
     stance: try step.footwork.stance_after(foot, @stance),
   }
 }
@@ -164,7 +175,7 @@ fn Deadlines.new(gap: Gap, vocabulary: [Step]) -> Deadlines {
       invariant deadlines.allows_routes_from(sound + 1, gap, vocabulary)
       invariant deadlines.allows_openings(sound, vocabulary[..i], Stance.all, gap, vocabulary)
 
-      time = start_time(step.rhythm, gap.rhythm, sound) else continue
+      time = start_time(step, gap.rhythm, sound) else continue
       spec before = deadlines
       for j, stance in Stance.all {
         invariant deadlines.allows_all_of(before, gap)
@@ -179,8 +190,8 @@ fn Deadlines.new(gap: Gap, vocabulary: [Step]) -> Deadlines {
 }
 
 fn Deadlines.consider(edit self, gap: Gap, place: Place, step: Step) {
-  proved require @is_sized_for(gap) and lines_up(step.rhythm, gap.rhythm, place.sound)
-  proved require place.time == due(step.rhythm, gap.rhythm, place.sound)
+  proved require @is_sized_for(gap) and lines_up(step, gap.rhythm, place.sound)
+  proved require place.time == due(step, gap.rhythm, place.sound)
   claim @is_sized_for(gap) and @allows_all_of(old self, gap)
   claim @allows_step_before(old self, gap, place, step, Foot.all, gap.rhythm.onsets.size)
 
@@ -188,7 +199,7 @@ fn Deadlines.consider(edit self, gap: Gap, place: Place, step: Step) {
     invariant @allows_all_of(old self, gap)
     invariant @allows_step_before(old self, gap, place, step, Foot.all[..i], gap.rhythm.onsets.size)
 
-    next = place.after(foot, step) else continue
+    next = place.after(foot, step, gap.rhythm) else continue
     spec before = self
     for steps in 0..=gap.rhythm.onsets.size - next.sound {
       invariant @allows_all_of(before, gap)
@@ -240,13 +251,15 @@ fn Search.complete(self, begun: Phrase, sound: Size, steps: Size, edit found: Li
     }
   }
 
-  if steps == 0 { return found.push(rested_until(begun, @gap.rhythm.length)) }
+  if steps == 0 {
+    return found.push(continued_until(begun, @gap.rhythm.length))
+  }
 
   for i, step in @vocabulary {
     invariant @has_added(found, old found, danced(begun).size + steps)
     invariant @has_tried(@vocabulary[..i], Foot.all, found, begun, sound, steps)
 
-    time = start_time(step.rhythm, @gap.rhythm, sound) else continue
+    time = start_time(step, @gap.rhythm, sound) else continue
     if time < begun.length() { continue }
     spec before = found
     for j, foot in Foot.all {
@@ -254,9 +267,11 @@ fn Search.complete(self, begun: Phrase, sound: Size, steps: Size, edit found: Li
       invariant @has_tried([step], Foot.all[..j], found, begun, sound, steps)
 
       if found.size >= @limit { return }
-      next = Place { sound, time, stance: begun.last_stance() }.after(foot, step) else continue
+      next = Place { sound, time, stance: begun.last_stance() }.after(foot, step, @gap.rhythm)
+        else continue
       if not @deadlines.can_finish(@gap, next, steps - 1) { continue }
-      longer = followed_by(rested_until(begun, time), :dance(foot, TimedStep(step, step.rhythm)))
+      timing = @gap.rhythm.excerpt(sound, next.sound, time, next.time)
+      longer = followed_by(continued_until(begun, time), :dance(foot, TimedStep(step, timing)))
       prove danced(longer) == danced(begun) + [Choice { foot, step }]
       prove every route: Route {
         if @is_way_on(route, begun, sound, steps) and route.opens_with([step], [foot]) {
@@ -269,6 +284,24 @@ fn Search.complete(self, begun: Phrase, sound: Size, steps: Size, edit found: Li
       @complete(longer, next.sound, steps - 1, edit found)
     }
   }
+}
+
+// Settles the length of the phrase's last sound, whose room ends at this time, and rests until
+// then.
+fn continued_until(phrase: Phrase, time: Ticks) -> Phrase {
+  var earlier = phrase
+  some(:dance(foot, timed)) = earlier.pop() else return rested_until(phrase, time)
+  rested_until(followed_by(earlier, :dance(foot, settled(timed, time - earlier.length()))), time)
+}
+
+// The step has this much time from its start. Its last sound fills its room if the step allows
+// that, and otherwise has its own length.
+fn settled(timed: TimedStep, time: Ticks) -> TimedStep {
+  step = timed.step
+  last = step.sounds.size - 1
+  room = time - timed.rhythm().onsets[last]
+  length = if step.allows(last, room) { room } else { step.rhythm.time_after(last) }
+  TimedStep(step, timed.rhythm().with_last_length(length))
 }
 
 fn rested_until(phrase: Phrase, time: Ticks) -> Phrase {

@@ -539,6 +539,41 @@ test "a phrase keeps its lengths through a narrower range, a power failure and a
   })
 }
 
+// Expects a rhythm of one beat, or whole bars more, to have just this offer.
+fn expect_one_offer(rhythm: Str, offer: Str) {
+  expect say("rhythm {rhythm}").starts_with("  1. {offer}\nOK offers 1 to 1 of 1,")
+}
+
+test "a step's last sound fills its room, or else has its own length and a rest" {
+  with_server(() => {
+    record_with_lengths()
+    say_all(["bridge a to b"])
+    expect_one_offer("2/3 1/3", "L hop  rest 1/6  R step:1/3")
+    expect_one_offer("1/4 3/4 4", "R shuffle:1/4,1/2  rest 1/4  R step  rest 7/2")
+    expect say("rhythm 1/4 1/4 1/4 1/4")
+      == "OK no bridge: your steps can sound that rhythm, but land on L and not on R"
+  })
+}
+
+test "a kept bridge has its lengths, and an offer is stale once a range has changed" {
+  with_server(() => {
+    record_with_lengths()
+    say_all(["bridge a to b"])
+    expect say("rhythm 1/3 1/3 1/3") == """
+        1. R shuffle:1/3  R step:1/3
+        2. R step:1/3  L shuffle:1/3
+        3. R step:1/3  L step:1/3  R step:1/3
+      OK offers 1 to 3 of 3, filling 1 beat
+      """
+    expect say("keep 1 as link").ends_with("OK link: 1 beat in 4, from 1:4 on L to 2:1 on R")
+    say_all(["define step free,both -> standing step:1/2 range 1/3 to 2"])
+    expect say("keep 2 as other").starts_with("ERR stale:")
+
+    say_all(["define step free,both -> standing step:1/2", "record c L", "add a", "add link"])
+    expect say("undo") == "  took back R step:1/3\nOK c: on L at count 4let, 1/3 beat left in bar 1"
+  })
+}
+
 // ## Every kind of edit, when things fail
 
 fn whole_notebook(on: Str) -> Text {

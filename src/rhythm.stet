@@ -84,3 +84,18 @@ pub fn Rhythm.with_lengths(self, lengths: [Length]) -> Rhythm {
 
   Rhythm { onsets, length: ends }
 }
+
+// Returns the sounds from `first` up to `end`, as a rhythm that runs from `starts` to `ends`.
+pub fn Rhythm.excerpt(self, first: Size, end: Size, starts: Ticks, ends: Ticks) -> Rhythm {
+  proved require first < end <= @onsets.size
+    and starts <= @onsets[first]
+    and @onsets[end - 1] < ends
+
+  Rhythm { onsets: @onsets[first..end].map(onset => onset - starts), length: ends - starts }
+}
+
+pub fn Rhythm.with_last_length(self, length: Ticks) -> Rhythm {
+  proved require length > 0
+
+  Rhythm { onsets: @onsets, length: @onsets[@onsets.size - 1] + length }
+}

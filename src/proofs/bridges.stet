@@ -15,8 +15,8 @@ spec fn Route.finishes(self, gap: Gap, vocabulary: [Step]) -> Bool {
   Choice { foot, step } =
     @steps.first() else return @sound == gap.rhythm.onsets.size and @stance == gap.to
   vocabulary.has(step)
-    and lines_up(step.rhythm, gap.rhythm, @sound)
-    and @time <= due(step.rhythm, gap.rhythm, @sound)
+    and lines_up(step, gap.rhythm, @sound)
+    and @time <= due(step, gap.rhythm, @sound)
     and step.footwork.stance_after(foot, @stance) is not none
     and @onward(gap).finishes(gap, vocabulary)
 }
@@ -26,7 +26,7 @@ spec fn Route.onward(self, gap: Gap) -> Route {
   Choice { foot, step } = @steps.first() else return self
   Route {
     sound: @sound + step.rhythm.onsets.size,
-    time: due(step.rhythm, gap.rhythm, @sound) + step.rhythm.length,
+    time: earliest_end(step, gap.rhythm, @sound),
     stance: step.footwork.stance_after(foot, @stance) else @stance,
     steps: @steps[1..],
   }
@@ -194,7 +194,7 @@ proof fn a_bridge_follows_its_route(bridge: Phrase, moves: Size, gap: Gap, vocab
   prove heard(bridge.entries[..moves + 1])
     == heard(bridge.entries[..moves]) + sounds_of(entry.move, entry.ends)
   if entry.move is :dance(_, timed) {
-    prove due(timed.step.rhythm, gap.rhythm, route.sound) == route.time
+    prove due(timed.step, gap.rhythm, route.sound) == route.time
     prove route.steps == step_of(entry.move) + route_of(bridge, moves + 1).steps
     prove route.onward(gap) == route_of(bridge, moves + 1)
   } else {

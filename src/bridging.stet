@@ -42,10 +42,23 @@ spec fn uses_her_steps(bridge: Phrase, book: Notebook) -> Bool {
   }
 }
 
-spec fn Bridging.is_bridge_for(self, rhythm: Rhythm, bridge: Phrase, book: Notebook) -> Bool {
+spec fn leaves_out(bridge: Phrase, names: [Name]) -> Bool {
+  every entry in bridge.entries {
+    if entry.move is :dance(_, timed) { not names.has(timed.step.name) }
+  }
+}
+
+spec fn Bridging.is_bridge_for(
+  self,
+  rhythm: Rhythm,
+  without: [Name],
+  bridge: Phrase,
+  book: Notebook,
+) -> Bool {
   @is_connected_by(bridge, book)
     and bridges.sounds_just(bridge, rhythm)
     and uses_her_steps(bridge, book)
+    and leaves_out(bridge, without)
 }
 
 // Says what a bridge has to connect.
@@ -65,18 +78,21 @@ pub fn Bridging.introduce(self, book: Notebook) -> Text {
 }
 
 // Replaces the offers with those for this rhythm, and shows the first few.
-pub fn Bridging.try_rhythm(edit self, book: Notebook, rhythm: Rhythm) -> Text {
-  claim succeeds == (book.saved_phrase(@from) is not none and book.saved_phrase(@to) is not none)
+pub fn Bridging.try_rhythm(edit self, book: Notebook, rhythm: Rhythm, without: [Name]) -> Text {
+  claim succeeds
+    == (book.saved_phrase(@from) is not none
+      and book.saved_phrase(@to) is not none
+      and every name in without { book.saved_step(name) is not none })
   claim if fails { self == old self }
   claim @from == old @from and @to == old @to
   claim if succeeds {
-    every offer in @offers { @is_bridge_for(rhythm, offer, book) }
+    every offer in @offers { @is_bridge_for(rhythm, without, offer, book) }
   }
 
   // If there is such a bridge she's offered it, or else 50 that have no more steps.
   claim if succeeds { bridges.is_shortest_first(@offers) }
   claim every bridge: Phrase {
-    if succeeds and @is_bridge_for(rhythm, bridge, book) {
+    if succeeds and @is_bridge_for(rhythm, without, bridge, book) {
       bridges.accounts_for(@offers, 50, bridges.danced(bridge))
     }
   }
@@ -90,7 +106,7 @@ pub fn Bridging.try_rhythm(edit self, book: Notebook, rhythm: Rhythm) -> Text {
     rhythm,
   }
 
-  vocabulary = book.vocabulary()
+  vocabulary = book.vocabulary_without(without)
   @offers = bridges.find(gap, vocabulary, max_offers)
   @shown = 0
   if @offers.is_empty() { return ok("no bridge: {why_none(gap, vocabulary)}") }

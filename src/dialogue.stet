@@ -58,7 +58,8 @@ pub fn respond(edit mode: Mode, command: Command) -> Text {
       ok("erased {name}")
     }
     :bridge(from, to) => begin_bridging(edit mode, Bridging(from, to))
-    :rhythm(rhythm) => mode.current_bridging().try_rhythm(database.state(), rhythm)
+    :rhythm(rhythm, without) =>
+      mode.current_bridging().try_rhythm(database.state(), rhythm, without)
     :more => mode.current_bridging().show_more()
     :keep(number, name) => keep(mode.current_bridging(), number, name)
     :help => ok("each line is saved as you enter it", help.lines().map(line => copy line))
@@ -71,7 +72,7 @@ spec fn is_edit(command: Command) -> Bool {
     :define(_) | :forget(_) | :record(_, _, _) | :enter(_) | :add(_) | :undo => true
     :mirror(_, _) | :erase(_) | :keep(_, _) => true
     :list_steps | :resume(_) | :done | :list_phrases | :show(_) => false
-    :bridge(_, _) | :rhythm(_) | :more | :help | :quit => false
+    :bridge(_, _) | :rhythm(_, _) | :more | :help | :quit => false
   }
 }
 

@@ -28,6 +28,9 @@ Phrases
 Bridging
   bridge PHRASE to PHRASE
   rhythm BEATS ...       find steps for a rhythm, such as 1/3 2/3 rest:1 1
+  rhythm BEATS ... without STEP ...
+      The same, leaving those steps out of this one search.
+      Either way, a step may take any lengths in its range.
   more                   show the next offers
   keep NUMBER as NAME    save an offer as a phrase
 Leaving

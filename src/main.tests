@@ -574,6 +574,40 @@ test "a kept bridge has its lengths, and an offer is stale once a range has chan
   })
 }
 
+test "steps are left out of just the one search, and only if she has them" {
+  with_server(() => {
+    record_with_lengths()
+    say_all(["bridge a to b"])
+    expect_one_offer("1/3 1/3 1/3 without shuffle", "R step:1/3  L step:1/3  R step:1/3")
+    expect say("rhythm 1/3 1/3 1/3 without step")
+      == "OK no bridge: your steps can't sound that rhythm from L"
+    expect say("rhythm 1/2 1/2 without step shuffle step")
+      == "OK no bridge: your steps can sound that rhythm, but land on L and not on R"
+    expect say("rhythm 1/3 1/3 1/3").ends_with("OK offers 1 to 3 of 3, filling 1 beat")
+
+    for names in ["wing", "shuffle wing"] {
+      expect say("rhythm 1/3 1/3 1/3 without {names}")
+        == "ERR missing: you have no step called wing"
+    }
+
+    say_all(["keep 3 as link"])
+  })
+}
+
+test "a sound's room ends where the next step's opening silence begins" {
+  with_server(() => {
+    record_with_lengths()
+    say_all(["define pull standing -> same rest:1/3 pull:1/3 range 1/4 to 1/2", "bridge a to b"])
+    expect_one_offer("3/4 1/4 without shuffle", "R step:5/12  R pull:1/4")
+
+    listings = [say("steps"), say("show a")]
+    send_sigterm()
+    start([])
+    expect [say("steps", on: "later"), say("show a", on: "later")] == listings
+    expect listings[0].count(" range ") == 3 and listings[1].lines().size == 5
+  })
+}
+
 // ## Every kind of edit, when things fail
 
 fn whole_notebook(on: Str) -> Text {

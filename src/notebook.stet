@@ -84,6 +84,17 @@ pub fn Notebook.vocabulary(self) -> List<Step> {
   @steps.all().values()
 }
 
+// She can only leave out steps that she has.
+pub fn Notebook.vocabulary_without(self, left_out: [Name]) -> List<Step> {
+  for name in left_out {
+    if not @steps.has(name) { fail Refusal.no_such_step(name) }
+  }
+
+  var kept = @vocabulary()
+  kept.retain(step => not left_out.has(step.name))
+  kept
+}
+
 pub fn Notebook.step(self, name: Name) -> Step {
   claim if @saved_step(name) is some(step) { succeeds and result == step } else { fails }
 

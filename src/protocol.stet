@@ -10,6 +10,7 @@ import ./weight { Foot, Footwork, Load, Stance }
 const usual_meter = 4
 const define_form = "define NAME NEEDS -> LEAVES SOUND:BEATS ... [range SHORTEST to LONGEST]"
 const record_form = "record NAME STANCE [in METER] [from COUNT]"
+const rhythm_form = "rhythm BEATS ... [without STEP ...]"
 const keep_form = "keep NUMBER as NAME"
 const moves_form = "each move as L STEP, R STEP or rest BEATS"
 
@@ -31,7 +32,7 @@ pub type Command =
   | mirror(phrase: Name, image: Name)
   | erase(phrase: Name)
   | bridge(from: Name, to: Name)
-  | rhythm(Rhythm)
+  | rhythm(rhythm: Rhythm, without: List<Name>)
   | more
   | keep(offer: Int, phrase: Name)
   | help
@@ -65,8 +66,7 @@ pub fn parse(line: Str) -> Command {
     ["erase", ..] => fail Refusal.usage("erase PHRASE")
     ["bridge", from, "to", to] => :bridge(parse_name(from), parse_name(to))
     ["bridge", ..] => fail Refusal.usage("bridge PHRASE to PHRASE")
-    ["rhythm"] => fail Refusal.usage("rhythm BEATS ...")
-    ["rhythm", ..] => :rhythm(parse_rhythm(words[1..]))
+    ["rhythm", ..] => parse_search(words[1..])
     ["more"] => :more
     ["keep", number, "as", name] =>
       :keep(number.to_int() else fail Refusal.usage(keep_form), parse_name(name))
@@ -160,6 +160,20 @@ fn parse_dance(foot: Foot, word: Str) -> Cue {
 }
 
 // ## Bridges
+
+fn parse_search(words: [Str]) -> Command {
+  without_at = words.find("without") else words.size
+  if without_at == 0 { fail Refusal.usage(rhythm_form) }
+  :rhythm(parse_rhythm(words[..without_at]), parse_left_out(words[without_at..]))
+}
+
+fn parse_left_out(words: [Str]) -> List<Name> {
+  match words {
+    [] => []
+    ["without", _, ..] => words[1..].map(parse_name)
+    else => fail Refusal.usage(rhythm_form)
+  }
+}
 
 // Reads the length of each note, as in "1/3 2/3 rest:1 1".
 pub fn parse_rhythm(words: [Str]) -> Rhythm {

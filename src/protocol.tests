@@ -90,6 +90,14 @@ expect parse("undo 3") fails :usage("undo by itself")
 expect parse("keep first as a") fails :usage(_)
 expect parse("rhythm rest:1") fails :silent
 
+expect parse("rhythm 1 WITHOUT hop 2 without")
+  == :rhythm(parse_rhythm(["1"]), ["hop", "2", "without"])
+
+expect parse("rhythm") fails :usage(_)
+expect parse("rhythm without hop") fails :usage(_)
+expect parse("rhythm 1 without") fails :usage(_)
+expect parse("rhythm 1 without hop 1/2") fails :bad_name
+
 test "any line is either read or refused" (line: Text) {
   _ = parse(line) catch refusal { expect not refusal.explain().has('\n') }
 }
@@ -124,7 +132,7 @@ test "a rhythm and a step sound at the times that her notes give" (notes: Writte
     return
   }
 
-  expect parse(rhythm_line) is :rhythm(heard) and heard.onsets == times and heard.length == now
+  expect parse(rhythm_line) is :rhythm(heard, []) and heard.onsets == times and heard.length == now
   :define(step) = parse(step_line) else panic("that's another command")
   expect step.rhythm.onsets == times and step.rhythm.length == now and step.sounds == sounds
   expect fixtures.step(sheet.definition(step)) == step

@@ -26,7 +26,7 @@
   after a sound is part of that sound's own length. A definition with an own length outside its range
   gets `ERR range`, and so does one whose range is backward.
 - A move with the wrong number of lengths, or one that its step doesn't allow, gets `ERR range`. A
-  whole line is checked for that before any of its stances.
+  whole line is checked for that before any of its stances, and before its phrase is looked for.
 - A move is written with no lengths if they were its step's own when it was entered, else with one if
   they're all equal, else with each. `add`, `mirror` and `keep` carry its lengths.
 - A phrase keeps each step as it was when she entered it, even if the step is redefined with a

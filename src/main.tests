@@ -652,7 +652,9 @@ const phrase_names: List<Text> = ["a", "b", "link"]
 fn pick(edit rng: random.Rng, choices: [Text]) -> Text { choices[rng.below(choices.size)] }
 
 fn random_move(edit rng: random.Rng) -> Text {
-  pick(edit rng, ["L x", "R x", "L y", "R y", "L z", "R z", "rest 1/4", "rest 5/3"])
+  move = pick(edit rng, ["L x", "R x", "L y", "R y", "L z", "R z", "rest 1/4", "rest 5/3"])
+  if move.starts_with("rest") or rng.below(3) > 0 { return move }
+  "{move}:{pick(edit rng, ["1/4", "1/3", "1/2", "1", "1/3,1/2", "1/2,1/4", "1/3,1/3"])}"
 }
 
 // Returns a few lines that she might enter one after another.
@@ -663,6 +665,7 @@ fn random_lines(edit rng: random.Rng) -> List<Text> {
   definition = "define {step} {model.patterns[rng.below(model.patterns.size)].text}"
   stance = pick(edit rng, ["L", "R", "both"])
   rhythm = pick(edit rng, ["rest:1/4 1", "1/2 1/2", "1/3 1/3 2", "rest:1/5 1/4 1/4 1/4 1"])
+    + pick(edit rng, ["", "", "", " without {step}", " without x z"])
   match rng.below(27) {
     0..=2 => [definition]
     3 => ["forget {step}"]
@@ -753,7 +756,7 @@ test "they still agree after a long session, in which each command is accepted a
   for (command, endings) in [
     ("forget", "ok missing"),
     ("record", "ok missing taken syntax"),
-    ("R", "ok missing stance mode"),
+    ("R", "ok missing range stance mode"),
     ("add", "ok missing stance mode"),
     ("rest", "ok inexact"),
     ("oops", "unknown"),

@@ -3,7 +3,13 @@
 
 // `right_foot` is where it leaves her from L, from R and from both, with - where it can't be
 // danced.
-pub data Pattern { text: Text, right_foot: Text, sounds: List<(Text, Int)>, length: Int }
+pub data Pattern {
+  text: Text,
+  right_foot: Text,
+  sounds: List<(Text, Int)>,
+  length: Int,
+  range: (Int, Int)? = none,
+}
 
 pub const patterns: List<Pattern> = [
   Pattern {
@@ -36,9 +42,23 @@ pub const patterns: List<Pattern> = [
     sounds: [("a", 10), ("b", 25), ("c", 40), ("d", 55)],
     length: 100,
   },
+  Pattern {
+    text: "free,both -> standing step:1/2 range 1/4 to 1",
+    right_foot: "R - R",
+    sounds: [("step", 0)],
+    length: 30,
+    range: (15, 60),
+  },
+  Pattern {
+    text: "any -> same rest:1/6 a:1/3 b:1/2 range 1/4 to 1/2",
+    right_foot: "L R both",
+    sounds: [("a", 10), ("b", 30)],
+    length: 60,
+    range: (15, 30),
+  },
 ]
 
-type Move = dance(foot: Text, name: Text, pattern: Pattern) | rest(Text)
+type Move = dance(foot: Text, name: Text, pattern: Pattern, lengths: List<Int>) | rest(Text)
 
 data Phrase { meter: Int, offset: Int, stance: Text, moves: List<Move> = [] }
 
@@ -65,7 +85,7 @@ fn other_side(side: Str) -> Text {
 }
 
 fn stance_after(stance: Str, move: Move) -> Text {
-  :dance(foot, _, pattern) = move else return stance
+  :dance(foot, _, pattern, _) = move else return stance
   if foot == "L" {
     return other_side(stance_after(other_side(stance), mirror(move)))
   }
@@ -77,22 +97,32 @@ fn stance_after(stance: Str, move: Move) -> Text {
 }
 
 fn mirror(move: Move) -> Move {
-  if move is :dance(foot, name, pattern) { :dance(other_side(foot), name, pattern) } else { move }
+  :dance(foot, name, pattern, lengths) = move else return move
+  :dance(other_side(foot), name, pattern, lengths)
 }
 
 fn number(word: Str) -> Int { word.to_int() else panic("that isn't a number") }
 
+fn sixtieths(beats: Str) -> Int {
+  (above, below) = beats.cut('/')
+  60 * number(above) / number(below else "1")
+}
+
+fn Pattern.own_lengths(self) -> List<Int> {
+  times = @sounds.map(sound => sound.1) + [@length]
+  List.filled_by(@sounds.size, i => times[i + 1] - times[i])
+}
+
 fn length(move: Move) -> Int {
   match move {
-    :dance(_, _, pattern) => pattern.length
-    :rest(beats) => {
-      (above, below) = beats.cut('/')
-      60 * number(above) / number(below else "1")
-    }
+    :dance(_, _, pattern, lengths) => pattern.sounds[0].1 + lengths.sum()
+    :rest(beats) => sixtieths(beats)
   }
 }
 
-fn fraction(time: Int) -> Text { "{time / time.gcd(60)}/{60 / time.gcd(60)}" }
+fn fraction(time: Int) -> Text {
+  if time % 60 == 0 { "{time / 60}" } else { "{time / time.gcd(60)}/{60 / time.gcd(60)}" }
+}
 
 fn in_words(time: Int) -> Text {
   if time % 60 == 0 {
@@ -144,11 +174,23 @@ fn Model.save_new(edit self, name: Str, phrase: Phrase) {
 }
 
 fn Model.read_moves(self, words: [Str]) -> List<Move> {
-  words.chunks(2).map(pair => if pair[0] == "rest" {
-    Move.rest(pair[1])
-  } else {
-    Move.dance(pair[0], pair[1], @steps.get(pair[1]) else fail Refused { code: "missing" })
-  })
+  words.chunks(2)
+    .map(pair => if pair[0] == "rest" { Move.rest(pair[1]) } else { @read_dance(pair[0], pair[1]) })
+}
+
+fn Model.read_dance(self, foot: Str, word: Str) -> Move {
+  (name, given) = word.cut(':')
+  pattern = @steps.get(name) else fail Refused { code: "missing" }
+  own = pattern.own_lengths()
+  var lengths = given?.split(',').map(sixtieths) else own
+  if lengths.size == 1 { lengths = List.filled(own.size, lengths[0]) }
+  is_allowed = match pattern.range {
+    some((low, high)) => lengths.size == own.size and lengths.all(time => low <= time <= high)
+    none => lengths == own
+  }
+
+  if not is_allowed { fail Refused { code: "range" } }
+  :dance(foot, name, pattern, lengths)
 }
 
 // Returns the model after this line, so a refused line can't change anything. The model has no
@@ -191,29 +233,38 @@ pub fn Model.after(self, line: Str, on: Str, reply: Str) -> Model {
     ["rhythm", ..] => {
       :bridging(from, to, _) = mode else fail Refused { code: "mode" }
       _ = (@phrase(from), @phrase(to))
-      offer = reply.lines()[0]
-        .strip_prefix("  1. ")
-        .map(moves => Phrase { ..@phrase(from).sequel(), moves: @read_moves(moves.words().list()) })
+      var usable = copy self
+      for name in line.cut_text(" without ").1?.words().list() else [] {
+        if not @steps.has(name) { fail Refused { code: "missing" } }
+        _ = usable.steps.swap_remove(name)
+      }
+
+      offer = reply.lines()[0].strip_prefix("  1. ").map(moves => Phrase {
+        ..@phrase(from).sequel(),
+        moves: usable.read_moves(moves.words().list()),
+      })
+
       next.modes[on] = :bridging(from, to, offer)
     }
     ["keep", "1", "as", name] => next.save_new(name, @offer_to_keep(mode))
     else => {
       :recording(name) = mode else fail Refused { code: "mode" }
-      next.phrases[name] = @recorded(@phrase(name), words)
+      moves: List<Move> = if words[0] is "undo" | "add" { [] } else { @read_moves(words) }
+      next.phrases[name] = @recorded(@phrase(name), words, moves)
     }
   }
 
   next
 }
 
-fn Model.recorded(self, take phrase: Phrase, words: [Str]) -> Phrase {
+fn Model.recorded(self, take phrase: Phrase, words: [Str], moves: [Move]) -> Phrase {
   match words {
     ["undo"] => _ = phrase.moves.pop() else fail Refused { code: "empty" }
     ["add", name] => {
       if @phrase(name).stance != phrase.last_stance() { fail Refused { code: "stance" } }
       phrase.moves.append(@phrase(name).moves)
     }
-    else => phrase.moves.append(@read_moves(words))
+    else => phrase.moves.extend(moves)
   }
 
   _ = phrase.last_stance()  // This fails if a step can't be danced.
@@ -225,7 +276,9 @@ fn Model.offer_to_keep(self, mode: Mode) -> Phrase {
   offer = first_offer else fail Refused { code: "missing" }
   if Phrase { ..offer, moves: [] } != @phrase(from).sequel()
       or offer.last_stance() != @phrase(to).stance
-      or offer.moves.any(move => move is :dance(_, name, pattern) and @steps.get(name) != pattern) {
+      or offer.moves.any(
+        move => move is :dance(_, name, pattern, _) and @steps.get(name) != pattern
+      ) {
     fail Refused { code: "stale" }
   }
 
@@ -289,7 +342,10 @@ pub fn Model.shown(self, name: Str) -> List<Text> {
 
 fn written(move: Move) -> Text {
   match move {
-    :dance(foot, name, _) => "{foot} {name}"
+    :dance(foot, name, pattern, lengths) if lengths == pattern.own_lengths() => "{foot} {name}"
+    :dance(foot, name, _, lengths) if lengths.min() == lengths.max() =>
+      "{foot} {name}:{fraction(lengths[0])}"
+    :dance(foot, name, _, lengths) => "{foot} {name}:{lengths.map(fraction).join(",")}"
     :rest(beats) => "rest {beats}"
   }
 }
@@ -298,8 +354,10 @@ fn Phrase.rows(self) -> List<Text> {
   var rows = List<Text>(), time = @offset, stance = @stance
   for move in @moves {
     var row = "{@position(time)} {written(move)}"
-    if move is :dance(_, _, pattern) {
-      for (sound, delay) in pattern.sounds { row.add(" {sound}@{@count(time + delay)}") }
+    if move is :dance(_, _, pattern, lengths) {
+      for i, (sound, _) in pattern.sounds {
+        row.add(" {sound}@{@count(time + pattern.sounds[0].1 + lengths[..i].sum())}")
+      }
     }
 
     stance = stance_after(stance, move)

@@ -10,6 +10,8 @@ from concurrent.futures import ThreadPoolExecutor
 
 PORT = int(os.environ["PORT"])
 SOUND = "s" * 40
+QUICKER = "1000000000001/577614211574400"
+SLOWER = "1000000000003/577614211574400"
 
 
 @contextlib.contextmanager
@@ -111,6 +113,23 @@ def largest_searches():
     client.say("rhythm" + " 78" * 63 + " 86", "OK offers 1 to 5 of the shortest 50, filling 5000")
 
 
+def largest_searches_with_ranges():
+    """Every step fits everywhere once it's retimed, and she leaves out as many as a line holds."""
+    client = Client()
+    client.say("bridge long to image")
+    rhythm = "rhythm" + " 1/3 2/3" * 32
+    left_out = "".join(f" {i:040}" for i in range(190))
+    for sounds in [64, 32, 1]:
+        for i in range(1000):
+            client.say(f"define {i:040} any -> standing" + f" {SOUND}:1" * sounds + " range 1/4 to 5000")
+        client.say(rhythm, "OK offers 1 to 5 of the shortest 50")
+        offers = client.say(f"{rhythm} without{left_out}", "OK offers 1 to 5 of the shortest 50")
+        assert offers[0].startswith(f"  1. {'R' if sounds == 64 else 'L'} {190:040}:1/3"), offers[0]
+        client.say(f"keep 50 as retimed-{sounds}")
+    client.say("record retimed-1")
+    client.say(f"R {0:040}:" + ",".join(["1"] * 4000), "ERR range")
+
+
 def many_clients_fill_the_notebook():
     client = Client()
     room = 10_000 - len(client.say("phrases")[:-1])
@@ -128,8 +147,9 @@ def many_clients_fill_the_notebook():
 def longest_listings():
     """They have the longest names and fractions, and the widest move among the most moves."""
     client = Client()
+    sounds = f" {SOUND}:{QUICKER}" * 64
     for i in range(1000):
-        client.say(f"define {i:040} any -> same" + f" {SOUND}:1000000000001/577614211574400" * 64)
+        client.say(f"define {i:040} any -> same{sounds} range {QUICKER} to {SLOWER}")
     client.say("steps", "OK 1,000 steps")
     client.say(f"define {0:040} any -> same {SOUND}:30/31")
     client.say("record wide L in 64 from 60")
@@ -139,6 +159,14 @@ def longest_listings():
     client.say(f"R {0:040} " * 61)
     client.say("rest 1", "ERR limit")
     assert len(client.say("mirror wide as image")) == len(client.say("show wide")) == 4938
+
+    client.say(f"define {0:040} any -> same {SOUND}:30/31 range {QUICKER} to 1")
+    client.say("record retimed L in 64 from 60")
+    client.say(f"R {1:040}:" + ",".join([QUICKER, SLOWER] * 32))
+    for moves in [100] * 49 + [36]:
+        client.say(f"R {0:040}:{SLOWER} " * moves)
+    client.say("rest 1", "ERR limit")
+    assert len(client.say("show retimed")) == 4938
 
 
 def the_old_notebook_is_whole():
@@ -182,6 +210,7 @@ with running_server():
         a_file_with_no_final_newline,
         largest_phrase,
         largest_searches,
+        largest_searches_with_ranges,
         many_clients_fill_the_notebook,
     ]:
         began = time.monotonic()

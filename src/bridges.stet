@@ -10,7 +10,7 @@ part proofs/bridges
 import ./bars { Count }
 import ./beats { Ticks }
 import ./phrases { Entry, Move, Phrase, sounds_of }
-import ./rhythm { Rhythm }
+import ./rhythm { length_of, Rhythm }
 import ./steps { Step, TimedStep }
 import ./weight { Foot, Stance }
 
@@ -24,6 +24,7 @@ pub fn find(gap: Gap, vocabulary: [Step], limit: Size) -> List<Phrase> {
   claim never panics except ["deep recursion"]
 
   claim every bridge in result { fills(bridge, gap) and uses_only(bridge, vocabulary) }
+  claim every bridge in result { rests_only_when_needed(bridge.entries) }
   claim result.size <= limit and is_shortest_first(result)
 
   // No bridge is missed.
@@ -66,6 +67,22 @@ pub spec fn uses_only(bridge: Phrase, vocabulary: [Step]) -> Bool {
   every entry in bridge.entries {
     if entry.move is :dance(_, timed) { vocabulary.has(timed.step) }
   }
+}
+
+// A rest after a step means that its last sound's room is longer than the step allows, and that the
+// sound has its own length. One rest never follows another.
+pub spec fn rests_only_when_needed(entries: [Entry]) -> Bool {
+  every i in 1..entries.size {
+    if entries[i].move is :rest(rest) {
+      entries[i - 1].move is :dance(_, timed) and needs_rest(timed, rest)
+    }
+  }
+}
+
+spec fn needs_rest(timed: TimedStep, rest: Int) -> Bool {
+  last = timed.step.sounds.size - 1
+  own = length_of(timed.step.rhythm, last)
+  length_of(timed.rhythm(), last) == own and not timed.step.may_last(last, own + rest)
 }
 
 pub data Choice { foot: Foot, step: Step }
@@ -233,17 +250,19 @@ fn Search.complete(self, begun: Phrase, sound: Size, steps: Size, edit found: Li
   proved require begun.length() <= @gap.rhythm.length and begun.notes() <= 2 * sound
   proved require begun.first_count == @gap.count and begun.first_stance == @gap.from
   proved require heard(begun.entries) == @gap.rhythm.onsets[..sound]
-  proved require uses_only(begun, @vocabulary)
+  proved require uses_only(begun, @vocabulary) and is_unsettled(begun)
   proved require if steps == 0 {
     sound == @gap.rhythm.onsets.size and begun.last_stance() == @gap.to and found.size < @limit
   }
 
   proved require found.size <= @limit and @deadlines.allows_routes_from(0, @gap, @vocabulary)
   proved require every bridge in found { fills(bridge, @gap) and uses_only(bridge, @vocabulary) }
+  proved require every bridge in found { rests_only_when_needed(bridge.entries) }
 
   claim terminates
   claim never panics except ["deep recursion"]
   claim every bridge in found { fills(bridge, @gap) and uses_only(bridge, @vocabulary) }
+  claim every bridge in found { rests_only_when_needed(bridge.entries) }
   claim @has_added(found, old found, danced(begun).size + steps)
   claim every route: Route {
     if @is_way_on(route, begun, sound, steps) and found.size < @limit {
@@ -289,6 +308,18 @@ fn Search.complete(self, begun: Phrase, sound: Size, steps: Size, edit found: Li
 // Settles the length of the phrase's last sound, whose room ends at this time, and rests until
 // then.
 fn continued_until(phrase: Phrase, time: Ticks) -> Phrase {
+  proved require is_unsettled(phrase) and phrase.length() <= time and phrase.notes() < 5_000
+  claim terminates
+  claim never panics
+  claim result.first_count == phrase.first_count and result.first_stance == phrase.first_stance
+  claim result.length() == time and result.last_stance() == phrase.last_stance()
+  claim heard(result.entries) == heard(phrase.entries) and danced(result) == danced(phrase)
+  claim every vocabulary: List<Step> {
+    if uses_only(phrase, vocabulary) { uses_only(result, vocabulary) }
+  }
+
+  claim result.notes() <= phrase.notes() + 1 and rests_only_when_needed(result.entries)
+
   var earlier = phrase
   some(:dance(foot, timed)) = earlier.pop() else return rested_until(phrase, time)
   rested_until(followed_by(earlier, :dance(foot, settled(timed, time - earlier.length()))), time)
@@ -297,6 +328,11 @@ fn continued_until(phrase: Phrase, time: Ticks) -> Phrase {
 // The step has this much time from its start. Its last sound fills its room if the step allows
 // that, and otherwise has its own length.
 fn settled(timed: TimedStep, time: Ticks) -> TimedStep {
+  proved require timed.rhythm().length <= time
+  claim result.step == timed.step and result.rhythm().onsets == timed.rhythm().onsets
+  claim result.rhythm().length <= time
+  claim if result.rhythm().length < time { needs_rest(result, time - result.rhythm().length) }
+
   step = timed.step
   last = step.sounds.size - 1
   room = time - timed.rhythm().onsets[last]

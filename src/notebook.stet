@@ -86,6 +86,19 @@ pub fn Notebook.vocabulary(self) -> List<Step> {
 
 // She can only leave out steps that she has.
 pub fn Notebook.vocabulary_without(self, left_out: [Name]) -> List<Step> {
+  claim succeeds == every name in left_out { @saved_step(name) is not none }
+  claim every name: Name {
+    if succeeds and @saved_step(name) is some(step) and not left_out.has(step.name) {
+      result.has(step)
+    }
+  }
+
+  claim if succeeds {
+    every step in result {
+      not left_out.has(step.name) and any name: Name { @saved_step(name) == step }
+    }
+  }
+
   for name in left_out {
     if not @steps.has(name) { fail Refusal.no_such_step(name) }
   }

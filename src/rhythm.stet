@@ -54,6 +54,11 @@ spec fn sound_times(notes: [Note]) -> [Int] {
   if last.is_rest { sound_times(earlier) } else { sound_times(earlier) + [duration(earlier)] }
 }
 
+pub spec fn length_of(rhythm: Rhythm, sound: Int) -> Int {
+  times = rhythm.onsets + [rhythm.length]
+  (times.get(sound + 1) else 0) - (times.get(sound) else 0)
+}
+
 // The time from one sound to the next, or from the last sound to the end.
 pub fn Rhythm.time_after(self, sound: Size) -> Ticks {
   (@onsets.get(sound + 1) else @length) - @onsets[sound]
@@ -77,7 +82,15 @@ pub fn Rhythm.with_lengths(self, lengths: [Length]) -> Rhythm {
   }
 
   var onsets = List<Ticks>(), ends = @onsets[0]
-  for length in lengths {
+  for i, length in lengths {
+    invariant onsets.size == i and ends == @onsets[0] + lengths[..i].sum()
+    invariant every sound in 0..i {
+      (onsets.get(sound + 1) else ends) - onsets[sound] == lengths[sound]
+    }
+
+    invariant (onsets.first() else ends) == @onsets[0]
+    invariant every onset in onsets { onset < ends }
+
     onsets.push(ends)
     ends = beats.add(ends, length)
   }

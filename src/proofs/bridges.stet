@@ -121,6 +121,11 @@ spec fn Deadlines.allows_step_before(
 
 // ## The search
 
+// A bridge that's being built has no rest at its end, since that depends on what comes next.
+spec fn is_unsettled(begun: Phrase) -> Bool {
+  rests_only_when_needed(begun.entries) and begun.entries.last()?.move is not some(:rest(_))
+}
+
 // Whether the route finishes `begun`, from this sound and with this many steps.
 spec fn Search.is_way_on(self, route: Route, begun: Phrase, sound: Int, steps: Int) -> Bool {
   route.finishes(@gap, @vocabulary)
@@ -196,7 +201,11 @@ proof fn a_bridge_follows_its_route(bridge: Phrase, moves: Size, gap: Gap, vocab
   if entry.move is :dance(_, timed) {
     prove due(timed.step, gap.rhythm, route.sound) == route.time
     prove route.steps == step_of(entry.move) + route_of(bridge, moves + 1).steps
-    prove route.onward(gap) == route_of(bridge, moves + 1)
+
+    // The route may be ready sooner than the bridge is, since it keeps each last sound shortest.
+    soonest = earliest_end(timed.step, gap.rhythm, route.sound)
+    prove soonest <= entry.ends
+    prove route.onward(gap) == Route { ..route_of(bridge, moves + 1), time: soonest }
   } else {
     prove route.steps == route_of(bridge, moves + 1).steps
   }

@@ -305,8 +305,7 @@ fn Search.complete(self, begun: Phrase, sound: Size, steps: Size, edit found: Li
   }
 }
 
-// Settles the length of the phrase's last sound, whose room ends at this time, and rests until
-// then.
+// Settles the phrase's last sound, whose room ends at this time, and rests for any that's left.
 fn continued_until(phrase: Phrase, time: Ticks) -> Phrase {
   proved require is_unsettled(phrase) and phrase.length() <= time and phrase.notes() < 5_000
   claim terminates

@@ -84,12 +84,7 @@ pub fn Rhythm.with_lengths(self, lengths: [Length]) -> Rhythm {
   var onsets = List<Ticks>(), ends = @onsets[0]
   for i, length in lengths {
     invariant onsets.size == i and ends == @onsets[0] + lengths[..i].sum()
-    invariant every sound in 0..i {
-      (onsets.get(sound + 1) else ends) - onsets[sound] == lengths[sound]
-    }
-
     invariant (onsets.first() else ends) == @onsets[0]
-    invariant every onset in onsets { onset < ends }
 
     onsets.push(ends)
     ends = beats.add(ends, length)

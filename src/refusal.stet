@@ -46,7 +46,7 @@ pub fn Refusal.explain(self) -> Text {
     :inexact(numerator, denominator) =>
       "inexact: {numerator}/{denominator} divides the beat too finely to be kept exactly"
     :silent => "silent: there has to be at least one sound"
-    :outside_range(step) => "range: the range has to go from shortest to longest, and include each of {step}'s own lengths"
+    :outside_range(step) => "range: each of {step}'s own lengths has to be inside its range"
     :not_allowed(step) => "range: {step.name} {lengths_in_words(step)}"
     :misstep(foot, step, needs, stance) => {
       wanted = needs.map(load => need_in_words(foot, load)).join(" or ")

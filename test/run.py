@@ -1,5 +1,5 @@
 #!/usr/bin/env python3
-"""Tries the built server at its largest sizes, with many clients, across a kill, and on old data."""
+"""Tries the built server at its largest sizes, with many clients, a kill and old data."""
 import contextlib
 import os
 import socket
@@ -120,8 +120,9 @@ def largest_searches_with_ranges():
     rhythm = "rhythm" + " 1/3 2/3" * 32
     left_out = "".join(f" {i:040}" for i in range(190))
     for sounds in [64, 32, 1]:
+        own = f" {SOUND}:1" * sounds
         for i in range(1000):
-            client.say(f"define {i:040} any -> standing" + f" {SOUND}:1" * sounds + " range 1/4 to 5000")
+            client.say(f"define {i:040} any -> standing{own} range 1/4 to 5000")
         client.say(rhythm, "OK offers 1 to 5 of the shortest 50")
         offers = client.say(f"{rhythm} without{left_out}", "OK offers 1 to 5 of the shortest 50")
         assert offers[0].startswith(f"  1. {'R' if sounds == 64 else 'L'} {190:040}:1/3"), offers[0]
@@ -188,7 +189,8 @@ def the_old_notebook_is_whole():
         "OK verse: 3 beats in 4, from 1:1 on L to 1:4 on L\n",
     ]
     assert client.say("show verse") == verse
-    answer = [line.translate(str.maketrans("LR", "RL")).replace("verse", "answer") for line in verse]
+    other_feet = str.maketrans("LR", "RL")
+    answer = [line.translate(other_feet).replace("verse", "answer") for line in verse]
     assert client.say("show answer") == answer
     client.say("bridge verse to answer")
     assert client.say("rhythm 1/3 1/3 1/3") + client.say("more") == [

@@ -19,16 +19,16 @@
 8. A notebook from before there were ranges opens whole, and its steps give the same offers.
 
 ## Other rules
-- A step has at least one sound. A silent shift of weight is written as part of the step that follows
-  it, as in `free,both -> free`. So a bridge can't be all silence, or end by settling silently onto
-  both feet.
-- A range includes its ends, and covers each of a step's sounds but not an opening silence. A silence
-  after a sound is part of that sound's own length. A definition with an own length outside its range
-  gets `ERR range`, and so does one whose range is backward.
+- A step has at least one sound. A silent shift of weight is written as part of the step that
+  follows it, as in `free,both -> free`. So a bridge can't be all silence, or end by settling
+  silently onto both feet.
+- A range includes its ends, and covers each of a step's sounds but not an opening silence. A
+  silence after a sound is part of that sound's own length. A definition with an own length outside
+  its range gets `ERR range`, and so does one whose range is backward.
 - A move with the wrong number of lengths, or one that its step doesn't allow, gets `ERR range`. A
   whole line is checked for that before any of its stances, and before its phrase is looked for.
-- A move is written with no lengths if they were its step's own when it was entered, else with one if
-  they're all equal, else with each. `add`, `mirror` and `keep` carry its lengths.
+- A move is written with no lengths if they were its step's own when it was entered, else with one
+  if they're all equal, else with each. `add`, `mirror` and `keep` carry its lengths.
 - A phrase keeps each step as it was when she entered it, even if the step is redefined with a
   narrower range. Nothing marks it as differing from the step that has that name now.
 - Standing on both feet, neither foot is free, and neither has all her weight.
@@ -44,8 +44,9 @@
   another count than it was recorded from, she's told, and isn't refused. That note comes with the
   first page of offers, and `keep` doesn't check the count again.
 - A bridge may wait between steps, and may retime a step within its range. A step's last sound fills
-  its room if the step allows that length. In a longer room it has its own length and a rest follows,
-  and in a shorter one the step doesn't fit. So the same steps on the same feet are offered once.
+  its room if the step allows that length. In a longer room it has its own length and a rest
+  follows, and in a shorter one the step doesn't fit. So the same steps on the same feet are offered
+  once.
 - `without` leaves steps out of that one search, and out of its reason for finding no bridge. If it
   names a step that she doesn't have, she gets `ERR missing` and keeps her earlier offers.
 - Offers with equally few steps go by the first step's name, then its foot with L before R, then the
@@ -56,10 +57,10 @@
   commands that belong to neither mode work in both. Several connections may record the same phrase.
 - A refused `record` doesn't stop the recording that she's in. So if she pastes a sketch whose name
   is taken, its moves go on the end of the phrase that she was recording, which each reply names.
-- A recording goes by the phrase's name. If that phrase is erased and the name is given to a new one,
-  her next move or `undo` changes the new one.
-- There's one notebook and no sign-in, and the server listens only on the loopback address. Any other
-  user of that machine can read or erase her phrases, and an `erase` can't be undone.
+- A recording goes by the phrase's name. If that phrase is erased and the name is given to a new
+  one, her next move or `undo` changes the new one.
+- There's one notebook and no sign-in, and the server listens only on the loopback address. Any
+  other user of that machine can read or erase her phrases, and an `erase` can't be undone.
 - A blank line gets no reply. A connection is closed after four silent hours, after a line that's
   too long or is left half sent for five minutes, or if its first word isn't a command.
 - A line is only run once its newline has come. If the connection ends first, she's told so.

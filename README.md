@@ -67,6 +67,37 @@ You type what follows each `>`.
     > done
     OK routine: 7 beats in 4, from 1:1 on L to 2:4 on R
 
+## One step in several timings
+Give a step a range, and each of its sounds may last any length in it. Bridges use that too.
+
+    > define shuffle free -> same brush:1/2 spank:1/2 range 1/4 to 2/3
+    OK redefined shuffle
+    > define step free,both -> standing step:1/2 range 1/3 to 1
+    OK redefined step
+    > record swing L
+    OK swing: on L at count 1, 4 beats left in bar 1
+    > R shuffle:2/3,1/3  R step:1  L shuffle:1/4  L step
+      1:1   R shuffle:2/3,1/3  brush@1 spank@1let  on L
+      1:2   R step:1           step@2              on R
+      1:3   L shuffle:1/4      brush@3 spank@3e    on R
+      1:3&  L step             step@3&             on L
+    OK swing: on L at count 4, 1 beat left in bar 1
+    > R step:1/4
+    ERR range: step has 1 sound, and allows lengths from 1/3 to 1
+    > bridge swing to answer
+      swing leaves you on L at count 4
+      answer begins on R at count 1
+      a gap of 1 beat, or whole bars more, brings it in on its count
+    OK give a rhythm
+    > rhythm 1/3 1/3 1/3 without hop
+      1. R shuffle:1/3  R step:1/3
+      2. R step:1/3  L shuffle:1/3
+      3. R step:1/3  L step:1/3  R step:1/3
+    OK offers 1 to 3 of 3, filling 1 beat
+
+A notebook from before there were ranges opens as it was. The older program may not open it again
+after that, so copy the data folder first if you might go back.
+
 ## The dialogue
 `help` prints [the list of commands](src/help.txt). A reply is any number of lines indented by two
 spaces, and then `OK …`, or else it's one line of `ERR code: reason`. Capitals make no difference.
@@ -74,16 +105,24 @@ spaces, and then `OK …`, or else it's one line of `ERR code: reason`. Capitals
 - **A step** is defined once for both sides, by what the dancing foot bears before and after: `free`
   (no weight), `standing` (all of it) or `both` (you're on both feet). Each sound has the time until
   the next one, in beats.
+- **A range** has to include the step's own lengths, which are those that `steps` lists. An opening
+  silence never changes. A step with no range allows only its own lengths.
+- **A move** may give a length for each sound, as in `R shuffle:2/3,1/3`, or one for them all, as in
+  `R shuffle:1/3`. With none, it has the step's own.
 - **A position** such as `2:3&` is a bar and a count. Sixteenths go `1 1e 1& 1a`, triplets go
   `1 1trip 1let`, and anything else is a fraction, as in `1+2/5`.
 - **A length** is a whole number or a fraction. A beat can be split into any number of parts up to
-  36, and many more, such as 48, 64 and 128. One that can't be kept exactly, such as 1/37, is refused.
+  36, and many more, such as 48, 64 and 128. One that can't be kept exactly, such as 1/37, is
+  refused.
 - **A rhythm** is the length of each note, with `rest:BEATS` for a silence. You get up to 50 offers,
-  five at a time, with the fewest steps first.
+  five at a time, with the fewest steps first. End it with `without` and some steps to leave them
+  out of that search.
+- **In an offer,** a step's last sound lasts until the next step begins or the gap ends, if the step
+  allows that. If that's too long, it has its own length and a rest follows.
 
 There's room for 1,000 steps and 10,000 phrases. A step or a rhythm has up to 64 sounds, a phrase up
 to 5,000 sounds and rests, and each lasts up to 5,000 beats. A line has up to 8,192 bytes.
-The notebook is held in memory, where the largest phrase takes about 1.6 MB. When memory is full, a
+The notebook is held in memory, where the largest phrase takes about 2 MB. When memory is full, a
 line that adds to it gets `ERR storage`.
 
 ## What's proved
@@ -93,20 +132,28 @@ The proofs don't cover how a line is read as a command, or how its reply is put 
   that one ends. A step is refused for your stance exactly when its foot doesn't bear what it needs,
   so one that needs a free foot is never accepted on a foot that has weight on it. Any other move is
   accepted if the phrase has room.
-- **Adding and undoing.** Adding a phrase adds just its own moves, on the same feet, and leaves you
-  where it does. It's refused unless you're in its first stance, and then accepted if there's room.
-  Undoing takes back the last move and nothing else.
+- **Lengths.** In every phrase and offer, each sound has a length that the move's own copy of its
+  step allows, and an opening silence is unchanged. A move gets just the lengths that you give, and
+  is refused for them exactly when their number is wrong or one isn't allowed. Otherwise they're
+  only refused if they come to over 5,000 beats.
+- **Adding and undoing.** Adding a phrase adds just its own moves, on the same feet and at the same
+  lengths, and leaves you where it does. It's refused unless you're in its first stance, and then
+  accepted if there's room. Undoing takes back the last move and nothing else.
 - **Time.** A fraction is kept exactly or refused, and never refused for splitting the beat into 36
   parts or fewer, or into 48, 64 or 128. The sounds of a step or a rhythm fall at the times that its
   notes give. A phrase lasts the sum of its moves, and each sound gets the count that it's heard on,
   after any silence in its step.
 - **Every offer is a bridge.** It begins on the count and the stance that the first phrase ends on,
   and lands in the stance that the next one begins from. It lasts exactly as long as the rhythm, has
-  just the rhythm's sounds at just their times, and uses only your saved steps. It can be chosen for
-  keeping exactly when it still connects the two phrases, and its steps are still yours.
-- **No bridge is missed.** If your steps make such a bridge, the offers have one with those steps on
-  those feet, or else there are 50 that have no more steps. The fewest steps come first. The search
-  always ends with an answer, given enough memory and stack.
+  just the rhythm's sounds at just their times, and uses only saved steps that you haven't left out.
+  A rest follows a step only if its last sound can't fill its room, and that sound then has its own
+  length. An offer can be chosen for keeping exactly when it still connects the two phrases, and its
+  steps are still yours, with the same ranges.
+- **No bridge is missed.** If the steps that you haven't left out make such a bridge, at any lengths
+  that they allow, the offers have one with those steps on those feet, or else there are 50 that
+  have no more steps. The fewest steps come first. The search always ends with an answer, given
+  enough memory and stack. It's refused just if one of its phrases, or a step that you leave out, is
+  missing.
 - **Mirroring** puts every step on the other foot and keeps the timing. Doing it twice gives back
   the original.
 - **A refused line** leaves you in the same mode, with the same offers, and has the store discard
@@ -127,12 +174,16 @@ can't rule out an overflow or a bad index, it checks for one, and never carries 
   modes, and that each command passes the right phrases and steps to the proved code and saves its
   answer. Random sessions on two connections are compared, after every line, with a plain notebook
   that shares no code with the server. That takes its offers from the server.
+- That a definition is refused for its range just when it should be, that a line's lengths are
+  checked before its stances, and how a move's lengths are written.
+- That a notebook from before ranges opens whole and gives the same offers. test/run.py opens one
+  that the older program wrote.
 - That entering moves, `add` and `undo` change only the phrase that you're recording.
 - That no offer comes twice, and the order of those with equally few steps. The search is compared
-  with a slow one that tries everything, on steps of up to 64 sounds.
+  with a slow one that tries everything, at every allowed length, on steps of up to 64 sounds.
 - That a valid command is accepted, beyond the cases above, such as a new step or a new phrase.
 - Showing the offers and paging through them, and the reason that you're given when there are none.
 - That an accepted line survives a crash, a power loss or a failing write, and that several
-  connections can work at once. There's just one copy, so back up the data folder: if a file in it is
-  cut short after a crash, the server starts without the lines that were cut.
+  connections can work at once. There's just one copy, so back up the data folder: if a file in it
+  is cut short after a crash, the server starts without the lines that were cut.
 - The largest sizes, which test/run.py tries on the built server.

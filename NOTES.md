@@ -1,8 +1,9 @@
 # Notes
 
 ## Open questions
-- **May a step with no range swap its own lengths around?** Here each sound keeps its own, so a flap
-  of `brush:1/3 step:2/3` can't be entered as `flap:2/3,1/3` or `flap:1/3`.
+- **What if a `cut` or a `replace` leaves a later move on the wrong foot?** The ticket doesn't say.
+  Rules 1 and 9 leave only one answer, so the line gets `ERR stance` and changes nothing. A change
+  of feet that spans several moves has to be made in one `replace FIRST to LAST`.
 
 ## Rules that always hold
 1. Every step in a phrase begins from the stance that the one before it leaves. I'm never asked to
@@ -17,6 +18,9 @@
 7. No sound in a phrase or an offer has a length that its step didn't allow when it was entered or
    offered.
 8. A notebook from before there were ranges opens whole, and its steps give the same offers.
+9. When I cut or replace moves, those that I don't name keep their order, feet and lengths, even if
+   their steps have since been redefined or forgotten.
+10. A cut or a replacement changes no other phrase, even one that was copied from this one.
 
 ## Other rules
 - A step has at least one sound. A silent shift of weight is written as part of the step that
@@ -25,6 +29,8 @@
 - A range includes its ends, and covers each of a step's sounds but not an opening silence. A
   silence after a sound is part of that sound's own length. A definition with an own length outside
   its range gets `ERR range`, and so does one whose range is backward.
+- With no range, each sound keeps its own length, so a flap of `brush:1/3 step:2/3` can't be entered
+  as `flap:2/3,1/3` or `flap:1/3`.
 - A move with the wrong number of lengths, or one that its step doesn't allow, gets `ERR range`. A
   whole line is checked for that before any of its stances, and before its phrase is looked for.
 - A move is written with no lengths if they were its step's own when it was entered, else with one
@@ -36,6 +42,14 @@
 - `add` copies a phrase's moves, so later changes to that phrase don't follow, and `undo` takes them
   back one at a time. It's refused unless she's in the stance that the phrase was recorded from. If
   the meter or the count differs, she's only told.
+- After a `cut` or a `replace`, a phrase begins from the same stance, even if its first move has
+  gone. It may end on another stance or count than it did.
+- A move's position is where it begins, which for a step with an opening silence is before its first
+  sound. Bar 0 gets `ERR syntax`, and a count that can't be kept exactly, such as `1+1/37`, gets
+  `ERR inexact` as it does in `record`.
+- A `cut` or a `replace` with several faults is refused for the first of these: a word that can't be
+  read, the mode, its new steps and their lengths, the phrase, a count outside the bar or a LAST
+  before FIRST, a position with no move, and then each move's stance and room, in order.
 - A phrase has one meter, and needn't end on a bar line. The bar that it begins in is bar 1.
 - A phrase's moves are listed in columns. A move whose lengths or sounds take more than 80
   characters runs on past its column, and doesn't widen the others.
@@ -58,7 +72,7 @@
 - A refused `record` doesn't stop the recording that she's in. So if she pastes a sketch whose name
   is taken, its moves go on the end of the phrase that she was recording, which each reply names.
 - A recording goes by the phrase's name. If that phrase is erased and the name is given to a new
-  one, her next move or `undo` changes the new one.
+  one, her next move, `undo`, `cut` or `replace` changes the new one.
 - There's one notebook and no sign-in, and the server listens only on the loopback address. Any
   other user of that machine can read or erase her phrases, and an `erase` can't be undone.
 - A blank line gets no reply. A connection is closed after four silent hours, after a line that's

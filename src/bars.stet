@@ -50,9 +50,11 @@ pub fn Count.position_after(self, time: Ticks) -> Text {
   "{bar_lines + 1}:{count.spoken()}"
 }
 
-pub fn Count.spoken(self) -> Text {
-  number = @offset / beat + 1
-  part = @offset % beat
+pub fn Count.spoken(self) -> Text { spoken_count(@offset) }
+
+fn spoken_count(offset: Ticks) -> Text {
+  number = offset / beat + 1
+  part = offset % beat
   for (syllable, ticks) in syllables {
     if ticks == part { return "{number}{syllable}" }
   }
@@ -75,4 +77,41 @@ fn parse_part(suffix: Str) -> Ticks {
   }
 
   beats.parse(suffix.strip_prefix("+") else fail Refusal.bad_count)
+}
+
+// ## Positions
+
+// A bar and a count as she gives them, before the meter is known. The bar may be too large for an
+// Int, so it's kept as its digits, with no leading zeros.
+pub data Position { bar: Text, offset: Ticks }
+
+// Reads a position as `position_after` writes it, with its count in any spelling.
+pub fn parse_position(word: Str) -> Position {
+  (digits, some(written_count)) = word.cut(':') else fail Refusal.bad_position
+  bar = digits[digits.bytes.skip(0, "0")..]
+  if bar.is_empty() or not bar.bytes.all(c => c.is_digit()) { fail Refusal.bad_position }
+
+  // A fraction that's too long for any phrase is outside the bar too.
+  count = parse_count(written_count, max_meter) catch :over_limit(_, _) { fail Refusal.bad_count }
+  Position { bar, offset: count.offset }
+}
+
+pub fn Position.written(self) -> Text { "{@bar}:{spoken_count(@offset)}" }
+
+// Whether this position is reached in this much time from `start`, which is in bar 1.
+pub fn Position.is_reached(self, start: Count, time: Ticks) -> Bool {
+  (bar_lines, count) = start.advance(time)
+  @bar.to_int() == bar_lines + 1 and @offset == count.offset
+}
+
+// It includes the moves that begin at both of its positions.
+pub data Span { first: Position, last: Position }
+
+pub fn Span.check(self, meter: Meter) {
+  if max(@first.offset, @last.offset) >= meter * beat { fail Refusal.bad_count }
+  if @last.is_before(@first) { fail Refusal.backward_span }
+}
+
+fn Position.is_before(self, other: Position) -> Bool {
+  (@bar.size, @bar[..], @offset) < (other.bar.size, other.bar[..], other.offset)
 }

@@ -19,3 +19,42 @@ test "a count has to be inside the bar" {
   word = each("", "0", "5", "&", "1x", "1é", "4+1", "-1", "99999999999999999999")
   expect parse_count(word, 4) fails :bad_count
 }
+
+// ## Positions
+
+test "a position reads back as it was listed, and is reached at no other time" (
+  meter: Meter,
+  pickup: Ticks,
+  time: Ticks,
+  other: Ticks,
+) {
+  (_, start) = Count { meter, offset: 0 }.advance(pickup)
+  listed = parse_position(start.position_after(time))
+  expect listed.written() == start.position_after(time)
+  expect listed.is_reached(start, time) and listed.is_reached(start, other) == (other == time)
+}
+
+expect parse_position(each("2:1+1/2", "2:1+2/4", "02:01&")) == parse_position("2:1&")
+expect parse_position(each("2", ":1", "0:1", "-1:1", "+1:1", "x:1", "1é:1")) fails :bad_position
+expect parse_position(each("2:", "2:0", "2:65", "2:1:1", "2:1+1", "2:1+5001")) fails :bad_count
+expect parse_position("2:1+1/37") fails :inexact(1, 37)
+
+fn span(first: Str, last: Str) -> Span {
+  Span { first: parse_position(first), last: parse_position(last) }
+}
+
+test "a span can't run backward, however large its bars are" {
+  huge = "9".repeat(30)
+  rising: List<Text> = ["1:4", "2:1", "2:1e", "2:1trip", "9:4", "10:1", "{huge}:2", "1{huge}:1"]
+  first = each(0..rising.size)
+  last = each(0..rising.size)
+  if last < first {
+    expect span(rising[first], rising[last]).check(4) fails :backward_span
+  } else {
+    expect span(rising[first], rising[last]).check(4) succeeds
+  }
+}
+
+expect span("1:3a", "2:3a").check(3) succeeds
+expect span("1:4", "2:1").check(3) fails :bad_count
+expect span("1:1", "2:4").check(3) fails :bad_count

@@ -14,6 +14,8 @@ pub type Refusal =
   | bad_stance
   | bad_meter
   | bad_count
+  | bad_position
+  | backward_span
   | inexact(numerator: u64, denominator: u64)
   | silent
   | outside_range(step: Name)
@@ -43,6 +45,8 @@ pub fn Refusal.explain(self) -> Text {
     :bad_stance => "syntax: a stance is L, R or both"
     :bad_meter => "syntax: a bar has 1 to {bars.max_meter} beats"
     :bad_count => "syntax: a count is inside the bar, such as 1, 2e, 2&, 2a, 3trip, 3let or 3+1/5"
+    :bad_position => "syntax: a position is a bar and a count, such as 1:1 or 2:3&"
+    :backward_span => "syntax: the last position can't be before the first"
     :inexact(numerator, denominator) =>
       "inexact: {numerator}/{denominator} divides the beat too finely to be kept exactly"
     :silent => "silent: there has to be at least one sound"

@@ -1,3 +1,5 @@
+import ./fixtures { span }
+
 fn position(meter: Meter, from: Str, time: Str) -> Text {
   parse_count(from, meter).position_after(beats.parse(time))
 }
@@ -38,10 +40,6 @@ expect parse_position(each("2:1+1/2", "2:1+2/4", "02:01&")) == parse_position("2
 expect parse_position(each("2", ":1", "0:1", "-1:1", "+1:1", "x:1", "1é:1")) fails :bad_position
 expect parse_position(each("2:", "2:0", "2:65", "2:1:1", "2:1+1", "2:1+5001")) fails :bad_count
 expect parse_position("2:1+1/37") fails :inexact(1, 37)
-
-fn span(first: Str, last: Str) -> Span {
-  Span { first: parse_position(first), last: parse_position(last) }
-}
 
 test "a span can't run backward, however large its bars are" {
   huge = "9".repeat(30)

@@ -1,5 +1,5 @@
 // Steps and phrases that several modules' tests share.
-import ./bars { Count }
+import ./bars { Count, Span }
 import ./phrases { Phrase }
 import ./protocol
 import ./steps { Step, TimedStep }
@@ -15,3 +15,7 @@ pub fn timed(definition: Str) -> TimedStep { step(definition).timed([]) }
 
 // An empty phrase that begins on count 1 of 4.
 pub fn standing_on(stance: Stance) -> Phrase { Phrase(Count { meter: 4, offset: 0 }, stance) }
+
+pub fn span(first: Str, last: Str) -> Span {
+  Span { first: bars.parse_position(first), last: bars.parse_position(last) }
+}

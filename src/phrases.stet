@@ -1,6 +1,6 @@
 // A phrase is a run of steps and rests that can be danced. Other modules can't write its fields.
 import server/store
-import ./bars { Count }
+import ./bars { Count, Position, Span }
 import ./beats { Length, Ticks }
 import ./refusal { Refusal }
 import ./steps { TimedStep }
@@ -35,6 +35,8 @@ pub spec fn sounds_of(move: Move, ends: Int) -> [Int] {
 
 // A move, with the stance that it leaves and the time from the phrase's start at which it ends.
 pub data Entry { move: Move, leaves: Stance, ends: Ticks }
+
+pub fn Entry.starts(self) -> Ticks { @ends - @move.length() }
 
 pub type Phrase {
   pub readonly first_count: Count,
@@ -168,6 +170,41 @@ pub proof fn ends_in_order(phrase: Phrase, earlier: Size, later: Size) {
   claim phrase.entries[earlier].ends <= phrase.entries[later].ends
 
   if earlier < later { ends_in_order(phrase, earlier, later - 1) }
+}
+
+// ## Changing the middle
+
+// The moves that were taken out of a phrase, and the index that the first of them had.
+pub data Cut { first: Size, moves: List<Move> }
+
+// Puts these moves, if there are any, in place of those in the span.
+pub fn Phrase.replace(edit self, span: Span, moves: [Move]) -> Cut {
+  span.check(@first_count.meter)
+  first = @index_at(span.first, 0)
+  end = @index_at(span.last, first) + 1
+  cut = Cut { first, moves: @entries[first..end].map(entry => entry.move) }
+  self = @spliced(first, end, moves)
+  cut
+}
+
+// Finds the move that begins at this position, among those from `from` on.
+fn Phrase.index_at(self, position: Position, from: Size) -> Size {
+  found = @entries[from..].find_where(entry => position.is_reached(@first_count, entry.starts()))
+  from + (found else fail Refusal.no_such_move(position))
+}
+
+// The later moves are danced again, since they may now begin from another stance.
+fn Phrase.spliced(self, first: Size, end: Size, moves: [Move]) -> Phrase {
+  var edited = Phrase { ..self, entries: copy @entries[..first] }
+  for move in moves { edited.push(move) }
+  for entry in @entries[end..] {
+    edited.push(entry.move) catch :misstep(foot, step, needs, stance) {
+      position = @first_count.position_after(entry.starts())
+      fail Refusal.later_misstep(position, foot, step, needs, stance)
+    }
+  }
+
+  edited
 }
 
 // ## Mirroring

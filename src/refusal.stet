@@ -1,5 +1,5 @@
 // Why a line was refused, and how that's put to the dancer. A refused line changes nothing.
-import ./bars
+import ./bars { Position }
 import ./beats
 import ./names { Name }
 import ./steps { Step }
@@ -21,9 +21,11 @@ pub type Refusal =
   | outside_range(step: Name)
   | not_allowed(Step)
   | misstep(foot: Foot, step: Name, needs: List<Load>, stance: Stance)
+  | later_misstep(position: Text, foot: Foot, step: Name, needs: List<Load>, stance: Stance)
   | not_ready(needed: Stance, stance: Stance)
   | no_such_step(Name)
   | no_such_phrase(Name)
+  | no_such_move(Position)
   | name_taken(Name)
   | not_recording
   | nothing_to_undo
@@ -52,14 +54,15 @@ pub fn Refusal.explain(self) -> Text {
     :silent => "silent: there has to be at least one sound"
     :outside_range(step) => "range: each of {step}'s own lengths has to be inside its range"
     :not_allowed(step) => "range: {step.name} {lengths_in_words(step)}"
-    :misstep(foot, step, needs, stance) => {
-      wanted = needs.map(load => need_in_words(foot, load)).join(" or ")
-      "stance: {foot.letter} {step} needs {wanted}, but you'd be standing on {stance.label}"
-    }
+    :misstep(foot, step, needs, stance) =>
+      "stance: {foot.letter} {step} {misstep_in_words(foot, needs, stance)}"
+    :later_misstep(position, foot, step, needs, stance) =>
+      "stance: {foot.letter} {step} at {position} {misstep_in_words(foot, needs, stance)}"
     :not_ready(needed, stance) =>
       "stance: that phrase begins on {needed.label}, but you'd be standing on {stance.label}"
     :no_such_step(name) => "missing: you have no step called {name}"
     :no_such_phrase(name) => "missing: you have no phrase called {name}"
+    :no_such_move(position) => "missing: no move begins at {position.written()}"
     :name_taken(name) => "taken: you already have a phrase called {name}"
     :not_recording => "mode: you aren't recording, so begin with record"
     :nothing_to_undo => "empty: there's nothing to undo"
@@ -79,6 +82,11 @@ fn lengths_in_words(step: Step) -> Text {
   }
 
   "has {step.sounds.size.with_noun("sound", "sounds")}, and allows {allowed}"
+}
+
+fn misstep_in_words(foot: Foot, needs: [Load], stance: Stance) -> Text {
+  wanted = needs.map(load => need_in_words(foot, load)).join(" or ")
+  "needs {wanted}, but you'd be standing on {stance.label}"
 }
 
 fn need_in_words(foot: Foot, load: Load) -> Text {

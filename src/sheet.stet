@@ -76,7 +76,7 @@ fn in_columns(rows: [List<Text>]) -> List<Text> {
 fn counted_row(entry: Entry, first_count: Count) -> List<Text> {
   sounds = counted_sounds(entry, first_count).map(((sound, count)) => "{sound}@{count.spoken()}")
   [
-    first_count.position_after(entry.ends - entry.move.length()),
+    first_count.position_after(entry.starts()),
     move_text(entry.move),
     sounds.join(" "),
     "on {entry.leaves.label}",

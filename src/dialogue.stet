@@ -1,4 +1,5 @@
 // Carries out each command, and returns its reply.
+import ./bars { Span }
 import ./bridging { Bridging }
 import ./names { Name }
 import ./notebook { database, Notebook }
@@ -46,6 +47,7 @@ pub fn respond(edit mode: Mode, command: Command) -> Text {
     :enter(cues) => enter(mode.phrase_being_recorded(), cues)
     :add(next) => add(mode.phrase_being_recorded(), next)
     :undo => undo(mode.phrase_being_recorded())
+    :replace(span, cues) => replace_moves(mode.phrase_being_recorded(), span, cues)
     :done => finish(edit mode)
     :list_phrases => {
       lines = database.state().all_phrases().map(row => sheet.summary(row.key(), row.value()))
@@ -70,7 +72,7 @@ pub fn respond(edit mode: Mode, command: Command) -> Text {
 spec fn is_edit(command: Command) -> Bool {
   match command {
     :define(_) | :forget(_) | :record(_, _, _) | :enter(_) | :add(_) | :undo => true
-    :mirror(_, _) | :erase(_) | :keep(_, _) => true
+    :replace(_, _) | :mirror(_, _) | :erase(_) | :keep(_, _) => true
     :list_steps | :resume(_) | :done | :list_phrases | :show(_) => false
     :bridge(_, _) | :rhythm(_, _) | :more | :help | :quit => false
   }
@@ -149,6 +151,17 @@ fn undo(name: Name) -> Text {
   })
 
   ok(sheet.progress(name, phrase), ["took back {sheet.move_text(move)}"])
+}
+
+fn replace_moves(name: Name, span: Span, cues: [Cue]) -> Text {
+  (phrase, cut) = notebook.change(book => {
+    moves = cues.map(cue => look_up(book, cue))
+    taken = book.replace_moves(name, span, moves)
+    (book.phrase(name), taken)
+  })
+
+  taken_out = "took out {cut.moves.map(sheet.move_text).join(" ")}"
+  ok(sheet.progress(name, phrase), [taken_out] + sheet.counted_moves(phrase, cut.first))
 }
 
 // ## Bridging

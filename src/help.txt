@@ -20,6 +20,13 @@ Recording
   rest BEATS             wait (a line can have several steps and rests)
   add PHRASE             dance the whole of another phrase
   undo                   take back the last step or rest
+  cut POSITION           take out the step or rest that begins there
+  replace POSITION with MOVES
+      Put one or more steps and rests in its place.
+      A POSITION is a bar and a count, as show lists it, such as 2:1&.
+      Either command may take FIRST to LAST, as in cut 1:4 to 2:1&.
+      The later moves slide to follow on, and have to fit your stance.
+      An undo doesn't reverse either one.
 Phrases
   phrases                list them
   show PHRASE            count one out

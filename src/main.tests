@@ -423,6 +423,7 @@ test "an offer can't be kept once its phrases or its steps have changed" {
   change = each(
     "record verse\nR step rest 11/3",
     "record verse\nrest 1",
+    "record verse\ncut 1:1",
     "define step free -> standing step:1",
     "erase chorus\nrecord chorus L",
   )
@@ -442,7 +443,9 @@ test "each mode's commands work only in it, and a refused line doesn't change th
     for line in ["rhythm 1", "more", "keep 1 as b"] { expect say(line).starts_with("ERR mode:") }
 
     say_all(["rest 1", "bridge verse to chorus"])
-    for line in ["rest 1", "undo", "add verse"] { expect say(line).starts_with("ERR mode:") }
+    for line in ["rest 1", "undo", "add verse", "cut 1:1", "replace 1:1 with rest 1"] {
+      expect say(line).starts_with("ERR mode:")
+    }
 
     expect say("done") == "OK done"
     expect say("rhythm 1").starts_with("ERR mode:")
@@ -608,6 +611,121 @@ test "a sound's room ends where the next step's opening silence begins" {
   })
 }
 
+// ## Changing the middle of a phrase
+
+fn record_six_moves() {
+  define_with_ranges()
+  say_all([
+    "define flap free -> standing brush:1/3 step:2/3",
+    "record a L from 4",
+    "R shuffle L hop rest 1/2 R step L flap R step:1",
+  ])
+}
+
+fn expect_refused(code: Str, lines: [Str]) {
+  for line in lines { expect say(line).starts_with("ERR {code}:") }
+}
+
+test "she cuts and replaces moves, and the others and a mirror of them stay as they were" {
+  with_server(() => {
+    expect_refused("mode", ["cut 1:1"])
+    record_six_moves()
+    image = say("mirror a as b")
+    expect say("cut 2:1&") == """
+        took out rest 1/2
+        2:1&  R step    step@1&             on R
+        2:2   L flap    brush@2 step@2trip  on L
+        2:3   R step:1  step@3              on R
+      OK a: on R at count 4, 1 beat left in bar 2
+      """
+
+    replaced = say("replace 1:4 with R shuffle:1/3 rest 1/3 R shuffle:1/4")
+    expect replaced == """
+        took out R shuffle
+        1:4     R shuffle:1/3  brush@4 spank@4trip  on L
+        1:4let  rest 1/3                            on L
+        2:1     R shuffle:1/4  brush@1 spank@1e     on L
+        2:1&    L hop          hop@1&               on L
+        2:2     R step         step@2               on R
+        2:2&    L flap         brush@2& step@2+5/6  on L
+        2:3&    R step:1       step@3&              on R
+      OK a: on R at count 4&, 1/2 beat left in bar 2
+      """
+
+    expect_refused("missing", [
+      "cut 1:1",
+      "cut 1:4trip",
+      "cut 2:1 to 9:1",
+      "replace 2:1 with R wing",
+    ])
+    expect_refused("syntax", ["cut 2", "cut 2:5", "cut 2:1 to 1:4", "replace 2:1 with"])
+    expect_refused("range", ["replace 2:1 with R shuffle:1"])
+    expect_refused("limit", ["replace 2:1 with rest 5000"])
+    listed = say("show a").lines()
+    expect listed.size == 8 and listed[..7] == replaced.lines()[1..8]
+
+    say_all(["forget flap", "define step free,both -> standing step:1/2"])
+    expect say("replace 1:4let to 2:1+1/2 with L hop") == """
+        took out rest 1/3 R shuffle:1/4 L hop
+        1:4let   L hop     hop@4let           on L
+        2:1+1/6  R step    step@1+1/6         on R
+        2:1let   L flap    brush@1let step@2  on L
+        2:2let   R step:1  step@2let          on R
+      OK a: on R at count 3let, 1 1/3 beats left in bar 2
+      """
+    expect say("undo")
+      == "  took back R step:1\nOK a: on L at count 2let, 2 1/3 beats left in bar 2"
+    expect say("show b") == image and image.lines().size == 7
+    expect image.ends_with("OK b: 4 1/2 beats in 4, from 1:4 on R to 2:4& on L")
+
+    send_sigterm()
+    start([])
+    _ = say("record a", on: "later")
+    expect say("cut 1:4 to 2:1let", on: "later") == """
+        took out R shuffle:1/3 L hop R step L flap
+      OK a: on L at count 4, 1 beat left in bar 1
+      """
+  })
+}
+
+test "she's told which later move a change would leave on the wrong foot, and nothing changes" {
+  with_server(() => {
+    record_six_moves()
+    original = say("show a")
+    expect say("cut 2:2")
+      == "ERR stance: L flap at 2:2& needs your left foot free, but you'd be standing on L"
+    expect say("replace 2:2 with L step")
+      == "ERR stance: L step needs your left foot free or your weight on both, but you'd be standing on L"
+    expect say("cut 2:2e") == "ERR missing: no move begins at 2:2e"
+    expect say("show a") == original
+    expect say("replace 2:2 to 2:2& with L hop")
+      .ends_with("on R at count 3&, 1 1/2 beats left in bar 2")
+  })
+}
+
+test "when several connections cut at once, each cuts the phrase as the last one left it" {
+  with_server(() => {
+    say_all(["record a L", "rest 1 rest 2 rest 3"])
+    for i in 0..3 { _ = say("record a", on: "window-{i}") }
+    replies = simulate(only: [], () => tasks.map_index(3, i => say("cut 1:2", on: "window-{i}")))
+    expect replies.map(reply => copy reply.lines()[0]).sorted()
+      == ["  took out rest 2", "  took out rest 3", "ERR missing: no move begins at 1:2"]
+    expect say("done") == "OK a: 1 beat in 4, from 1:1 on L to 1:2 on L"
+  })
+}
+
+test "whatever fails, a replacement is kept whole or not at all, and an accepted one is kept" {
+  with_server(() => {
+    say_all(["record a L", "rest 1 rest 1/2 rest 1"])
+    reply = simulate(() => say("replace 1:2 with rest 1/4 rest 3/4"))
+
+    now = say("record a", on: "later")
+    is_kept = now == "OK a: on L at count 4, 1 beat left in bar 1"
+    is_dropped = now == "OK a: on L at count 3&, 1 1/2 beats left in bar 1"
+    expect is_kept or (is_dropped and not reply.contains("OK"))
+  })
+}
+
 // ## Every kind of edit, when things fail
 
 fn whole_notebook(on: Str) -> Text {
@@ -625,6 +743,8 @@ test "an edit that can't be saved leaves the notebook as it was, and works when 
     ("done", "erase verse"),
     ("record chorus", "add verse"),
     ("record chorus", "undo"),
+    ("record chorus", "cut 1:1"),
+    ("record chorus", "replace 1:1 with rest 1"),
     ("bridge verse to chorus\nrhythm 1", "keep 1 as new"),
   )
   with_server(() => {

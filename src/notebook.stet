@@ -2,8 +2,9 @@
 import server/rules
 import server/saved_state
 import server/store
+import ./bars { Span }
 import ./names { Name }
-import ./phrases { Phrase }
+import ./phrases { Cut, Move, Phrase }
 import ./refusal { Refusal }
 import ./steps { Step }
 
@@ -141,6 +142,10 @@ pub fn Notebook.add_phrase(edit self, name: Name, phrase: Phrase) {
 pub fn Notebook.phrase_to_edit(edit self, name: Name) -> edit Phrase fails Refusal {
   edit phrase = @phrases.get_to_edit(name) else fail Refusal.no_such_phrase(name)
   phrase
+}
+
+pub fn Notebook.replace_moves(edit self, name: Name, span: Span, moves: [Move]) -> Cut {
+  @phrase_to_edit(name).replace(span, moves)
 }
 
 pub fn Notebook.erase(edit self, name: Name) {

@@ -1,5 +1,5 @@
 // Reads a line as a command. Capitals and extra spaces make no difference.
-import ./bars { Count, Meter }
+import ./bars { Count, Meter, Span }
 import ./beats { Length }
 import ./names { Name }
 import ./refusal { Refusal }
@@ -10,6 +10,8 @@ import ./weight { Foot, Footwork, Load, Stance }
 const usual_meter = 4
 const define_form = "define NAME NEEDS -> LEAVES SOUND:BEATS ... [range SHORTEST to LONGEST]"
 const record_form = "record NAME STANCE [in METER] [from COUNT]"
+const cut_form = "cut POSITION [to POSITION]"
+const replace_form = "replace POSITION [to POSITION] with MOVES"
 const rhythm_form = "rhythm BEATS ... [without STEP ...]"
 const keep_form = "keep NUMBER as NAME"
 const moves_form = "each move as L STEP, R STEP or rest BEATS"
@@ -26,6 +28,7 @@ pub type Command =
   | enter(List<Cue>)
   | add(phrase: Name)
   | undo
+  | replace(Span, List<Cue>)  // A cut is a replacement with no moves.
   | done
   | list_phrases
   | show(phrase: Name)
@@ -56,6 +59,8 @@ pub fn parse(line: Str) -> Command {
     ["add", name] => :add(parse_name(name))
     ["add", ..] => fail Refusal.usage("add PHRASE")
     ["undo"] => :undo
+    ["cut", ..] => :replace(parse_span(words[1..], cut_form), [])
+    ["replace", ..] => parse_replacement(words[1..])
     ["done"] => :done
     ["phrases"] => :list_phrases
     ["show", name] => :show(parse_name(name))
@@ -157,6 +162,24 @@ fn parse_cue(words: [Str]) -> Cue {
 fn parse_dance(foot: Foot, word: Str) -> Cue {
   (step, lengths) = word.cut(':')
   :dance(foot, parse_name(step), lengths?.split(',').map(beats.parse) else [])
+}
+
+fn parse_span(words: [Str], form: Str) -> Span {
+  match words {
+    [only] => Span { first: bars.parse_position(only), last: bars.parse_position(only) }
+    [first, "to", last] => Span {
+      first: bars.parse_position(first),
+      last: bars.parse_position(last),
+    }
+    else => fail Refusal.usage(form)
+  }
+}
+
+fn parse_replacement(words: [Str]) -> Command {
+  with_at = words.find("with") else fail Refusal.usage(replace_form)
+  moves = words[with_at + 1..]
+  if moves.is_empty() { fail Refusal.usage(replace_form) }
+  :replace(parse_span(words[..with_at], replace_form), moves.chunks(2).map(parse_cue))
 }
 
 // ## Bridges

@@ -1,4 +1,4 @@
-import ./fixtures
+import ./fixtures { span }
 import ./sheet
 
 fn read_back(definition: Str) -> Text { sheet.definition(fixtures.step(definition)) }
@@ -85,6 +85,30 @@ test "each of a move's lengths is read as any other is" {
 
 expect parse("R :1") fails :bad_name
 expect parse("R a:1,5001") fails :over_limit(5_000, _)
+
+expect parse("CUT 1:4LET to 2:1+1/2") == :replace(span("1:4let", "2:1&"), [])
+
+expect parse("replace 2:1 with R with rest 1")
+  == :replace(span("2:1", "2:1"), [:dance(:right, "with", []), :rest(beats.beat)])
+
+test "a cut has one position or two, and a replacement has whole moves too" {
+  line = each(
+    "cut",
+    "cut 1:1 to",
+    "cut 1:1 1:2",
+    "cut 1:1 to 1:2 to 1:3",
+    "cut 1:1 with rest 1",
+    "replace",
+    "replace 1:1",
+    "replace 1:1 rest 1",
+    "replace with rest 1",
+    "replace 1:1 to with rest 1",
+    "replace 1:1 to 1:2 with",
+    "replace 1:1 with R hop L",
+    "replace 1:1 with add verse",
+  )
+  expect parse(line) fails :usage(_)
+}
 
 expect parse("undo 3") fails :usage("undo by itself")
 expect parse("keep first as a") fails :usage(_)

@@ -777,8 +777,25 @@ fn random_move(edit rng: random.Rng) -> Text {
   "{move}:{pick(edit rng, ["1/4", "1/3", "1/2", "1", "1/3,1/2", "1/2,1/4", "1/3,1/3"])}"
 }
 
+fn random_moves(edit rng: random.Rng) -> Text {
+  List.filled_by(1 + rng.below(3), _ => random_move(edit rng)).join(" ")
+}
+
+// Returns a cut or a replacement, which mostly names some of these positions.
+fn random_change(edit rng: random.Rng, listed: [Text]) -> Text {
+  others: List<Text> = ["1:1", "1:1+30/60", "1:2+30/60", "1:3", "1:5", "2:1", "2:1e"]
+  positions = List.filled_by(1 + rng.below(2), _ => if listed.is_empty() or rng.below(5) == 0 {
+    pick(edit rng, others)
+  } else {
+    pick(edit rng, listed)
+  })
+
+  span = positions.join(" to ")
+  if rng.below(2) == 0 { "cut {span}" } else { "replace {span} with {random_moves(edit rng)}" }
+}
+
 // Returns a few lines that she might enter one after another.
-fn random_lines(edit rng: random.Rng) -> List<Text> {
+fn random_lines(edit rng: random.Rng, plain: Model) -> List<Text> {
   phrase = pick(edit rng, phrase_names)
   other = pick(edit rng, phrase_names)
   step = pick(edit rng, ["x", "y", "z"])
@@ -786,7 +803,7 @@ fn random_lines(edit rng: random.Rng) -> List<Text> {
   stance = pick(edit rng, ["L", "R", "both"])
   rhythm = pick(edit rng, ["rest:1/4 1", "1/2 1/2", "1/3 1/3 2", "rest:1/5 1/4 1/4 1/4 1"])
     + pick(edit rng, ["", "", "", " without {step}", " without x z"])
-  match rng.below(27) {
+  match rng.below(33) {
     0..=2 => [definition]
     3 => ["forget {step}"]
     4..=5 => ["erase {phrase}"]
@@ -795,19 +812,28 @@ fn random_lines(edit rng: random.Rng) -> List<Text> {
       random_move(edit rng),
     ]
     9..=10 => ["record {phrase}", random_move(edit rng)]
-    11..=12 => [List.filled_by(1 + rng.below(3), _ => random_move(edit rng)).join(" ")]
+    11..=12 => [random_moves(edit rng)]
     13..=15 => ["add {phrase}"]
     16 => ["undo"]
     17 => ["mirror {phrase} as {other}"]
     18 => ["done"]
     19..=22 => {
-      meanwhile: List<Text> = if rng.below(2) == 0 { [definition] } else { random_lines(edit rng) }
+      meanwhile: List<Text> = if rng.below(2) == 0 {
+        [definition]
+      } else {
+        random_lines(edit rng, plain)
+      }
+
       ["bridge {phrase} to {other}", "rhythm {rhythm}"]
         + meanwhile
         + ["erase link", "keep 1 as {pick(edit rng, ["link", "link", phrase])}"]
     }
     23 => ["rhythm {rhythm}"]
     24 => ["rest 1/37", "oops", "rhythm 1/37"]
+    25 => [random_change(edit rng, plain.positions(phrase))]
+    26..=30 => ["record {phrase}"]
+      + List.filled_by(4, _ => random_move(edit rng))
+      + [random_change(edit rng, plain.positions(phrase))]
     else => ["keep 1 as {phrase}"]
   }
 }
@@ -857,7 +883,7 @@ fn compare_with_model(seed: u64, turns: Int) -> Set<Text> {
       // Adding a phrase to itself doubles it, and the model has no limits.
       erasures =
         phrase_names.filter(name => plain.move_count(name) > 40).map(name => "erase {name}")
-      for line in erasures + random_lines(edit rng) {
+      for line in erasures + random_lines(edit rng, plain) {
         outcomes.add("{line.cut(' ').0} {say_to_both(edit plain, line, on)}")
         expect_same_notebook(plain, "reader-{restarts}")
       }
@@ -881,6 +907,8 @@ test "they still agree after a long session, in which each command is accepted a
     ("rest", "ok inexact"),
     ("oops", "unknown"),
     ("undo", "ok empty mode"),
+    ("cut", "ok missing syntax stance mode"),
+    ("replace", "ok missing syntax range stance mode"),
     ("mirror", "ok missing taken"),
     ("erase", "ok missing"),
     ("bridge", "ok missing"),

@@ -162,6 +162,34 @@ fn Phrase.count(self, time: Int) -> Text {
 
 fn Phrase.position(self, time: Int) -> Text { "{time / (60 * @meter) + 1}:{@count(time)}" }
 
+fn Phrase.positions(self) -> List<Text> {
+  List.filled_by(@moves.size, i => @position(@offset + @moves[..i].sum(length)))
+}
+
+// Reads a position by trying every count in the bar.
+fn Phrase.time_at(self, position: Str) -> Int {
+  (bar, count) = position.cut(':')
+  for time in 0..60 * @meter {
+    if count == @count(time) or count == "{time / 60 + 1}+{time % 60}/60" {
+      return (number(bar) - 1) * 60 * @meter + time
+    }
+  }
+
+  fail Refused { code: "syntax" }
+}
+
+// The first and last of the moves that a cut or a replacement names.
+fn Phrase.named_by(self, words: [Str]) -> (Int, Int) {
+  first = @time_at(words[1])
+  last = if words is [_, _, "to", position, ..] { @time_at(position) } else { first }
+  if last < first { fail Refused { code: "syntax" } }
+  (@move_at(first), @move_at(last))
+}
+
+fn Phrase.move_at(self, time: Int) -> Int {
+  @positions().find(@position(time)) else fail Refused { code: "missing" }
+}
+
 // ## Commands
 
 fn Model.phrase(self, name: Str) -> Phrase {
@@ -249,7 +277,12 @@ pub fn Model.after(self, line: Str, on: Str, reply: Str) -> Model {
     ["keep", "1", "as", name] => next.save_new(name, @offer_to_keep(mode))
     else => {
       :recording(name) = mode else fail Refused { code: "mode" }
-      moves: List<Move> = if words[0] is "undo" | "add" { [] } else { @read_moves(words) }
+      moves: List<Move> = match words[0] {
+        "undo" | "add" | "cut" => []
+        "replace" => @read_moves(line.cut_text(" with ").1?.words().list() else [])
+        else => @read_moves(words)
+      }
+
       next.phrases[name] = @recorded(@phrase(name), words, moves)
     }
   }
@@ -263,6 +296,10 @@ fn Model.recorded(self, take phrase: Phrase, words: [Str], moves: [Move]) -> Phr
     ["add", name] => {
       if @phrase(name).stance != phrase.last_stance() { fail Refused { code: "stance" } }
       phrase.moves.append(@phrase(name).moves)
+    }
+    ["cut" | "replace", ..] => {
+      (first, last) = phrase.named_by(words)
+      phrase.moves = phrase.moves[..first] + moves + phrase.moves[last + 1..]
     }
     else => phrase.moves.extend(moves)
   }
@@ -297,6 +334,8 @@ pub fn Model.definitions(self) -> List<Text> {
 
 pub fn Model.move_count(self, name: Str) -> Int { @phrases.get(name)?.moves.size else 0 }
 
+pub fn Model.positions(self, name: Str) -> List<Text> { @phrases.get(name)?.positions() else [] }
+
 // Returns the reply to a line that was accepted, with single spaces, where `next` is the model
 // after it. For a rhythm it's just the notes on the entrance.
 pub fn Model.reply(self, line: Str, on: Str, next: Model) -> List<Text> {
@@ -323,6 +362,11 @@ pub fn Model.reply(self, line: Str, on: Str, next: Model) -> List<Text> {
         "record" => []
         "add" => notes(words[1], @phrase(words[1]), @phrase(name).sequel())
         "undo" => ["took back {written(@phrase(name).moves[phrase.moves.size])}"]
+        "cut" | "replace" => {
+          (first, last) = @phrase(name).named_by(words)
+          taken = @phrase(name).moves[first..last + 1].map(written).join(" ")
+          ["took out {taken}"] + phrase.rows()[first..]
+        }
         else => copy phrase.rows()[@move_count(name)..]
       }
 

@@ -99,6 +99,23 @@ def largest_phrase():
     client.say(f"forget {SOUND}")
 
 
+def largest_changes():
+    """The most moves slide, the most that a line holds go in, and then all are taken out."""
+    client = Client()
+    client.say("mirror image as changed")
+    client.say("record changed")
+    original = client.say("show long")
+    client.say("replace 1:1 with rest 1/2 rest 1/2", "ERR limit")
+    assert len(client.say("replace 1:1 with rest 1/7")) == 5002
+    last = client.say("cut 1:1")[1164].split()[0]
+    reply = client.say(f"replace 1:1 to {last} with" + " rest 1" * 1165)
+    assert len(reply) == 5002 and reply[0].count(SOUND) == 1164
+    taken_out, _ = client.say(f"cut 1:1 to {reply[-2].split()[0]}", "OK changed: on L at count 1,")
+    assert len(taken_out.split()) == 2 + 2 * 5000
+    client.say(f"cut {'9' * 8000}:1", "ERR missing")
+    assert client.say("show long") == original
+
+
 def largest_searches():
     """Every step fits everywhere: first with the most sounds, and then with the most choices."""
     client = Client()
@@ -168,6 +185,10 @@ def longest_listings():
         client.say(f"R {0:040}:{SLOWER} " * moves)
     client.say("rest 1", "ERR limit")
     assert len(client.say("show retimed")) == 4938
+    reply = client.say(f"replace 1:60 with L {1:040}:" + ",".join([SLOWER, QUICKER] * 32))
+    assert len(reply) == 4939
+    taken_out, _ = client.say(f"cut 1:60 to {reply[-2].split()[0]}")
+    assert len(taken_out.split()) == 2 + 2 * 4937
 
 
 def the_old_notebook_is_whole():
@@ -211,6 +232,7 @@ with running_server():
         input_that_ends_anywhere,
         a_file_with_no_final_newline,
         largest_phrase,
+        largest_changes,
         largest_searches,
         largest_searches_with_ranges,
         many_clients_fill_the_notebook,
@@ -235,3 +257,6 @@ with tarfile.open(os.path.join(os.path.dirname(__file__), "before-ranges.tar.gz"
 
 with running_server("old"):
     the_old_notebook_is_whole()
+    editor = Client()
+    editor.say("record verse")
+    editor.say("cut 1:1let", "OK verse: on L at count 3let")

@@ -100,6 +100,11 @@ pub fn Position.written(self) -> Text { "{@bar}:{spoken_count(@offset)}" }
 
 // Whether this position is reached in this much time from `start`, which is in bar 1.
 pub fn Position.is_reached(self, start: Count, time: Ticks) -> Bool {
+  claim result
+    == (@bar.to_int() is some(bar)
+      and @offset < start.meter * beat
+      and (bar - 1) * (start.meter * beat) + @offset == start.offset + time)
+
   (bar_lines, count) = start.advance(time)
   @bar.to_int() == bar_lines + 1 and @offset == count.offset
 }

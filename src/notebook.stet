@@ -145,6 +145,15 @@ pub fn Notebook.phrase_to_edit(edit self, name: Name) -> edit Phrase fails Refus
 }
 
 pub fn Notebook.replace_moves(edit self, name: Name, span: Span, moves: [Move]) -> Cut {
+  claim if succeeds {
+    old @saved_phrase(name) is some(before)
+      and @saved_phrase(name) is some(after)
+      and phrases.is_replacement(before, after, span, moves, result)
+  }
+
+  // No other phrase changes, and no step does.
+  claim @phrases.differs_only_at(old @phrases, name) and identical(@steps, old @steps)
+
   @phrase_to_edit(name).replace(span, moves)
 }
 

@@ -177,8 +177,29 @@ pub proof fn ends_in_order(phrase: Phrase, earlier: Size, later: Size) {
 // The moves that were taken out of a phrase, and the index that the first of them had.
 pub data Cut { first: Size, moves: List<Move> }
 
+// The cut has just the moves from the span's first position to its last. The new moves stand in
+// their place, and all the others are as they were.
+pub spec fn is_replacement(
+  before: Phrase,
+  after: Phrase,
+  span: Span,
+  moves: [Move],
+  cut: Cut,
+) -> Bool {
+  end = cut.first + cut.moves.size
+  cut.first < end <= before.entries.size
+    and span.first.is_reached(before.first_count, before.entries[cut.first].starts())
+    and span.last.is_reached(before.first_count, before.entries[end - 1].starts())
+    and cut.moves == before.moves()[cut.first..end]
+    and after.moves() == before.moves()[..cut.first] + moves + before.moves()[end..]
+}
+
 // Puts these moves, if there are any, in place of those in the span.
 pub fn Phrase.replace(edit self, span: Span, moves: [Move]) -> Cut {
+  claim @first_stance == old @first_stance and @first_count == old @first_count
+  claim if fails { self == old self }
+  claim if succeeds { is_replacement(old self, self, span, moves, result) }
+
   span.check(@first_count.meter)
   first = @index_at(span.first, 0)
   end = @index_at(span.last, first) + 1
@@ -189,15 +210,42 @@ pub fn Phrase.replace(edit self, span: Span, moves: [Move]) -> Cut {
 
 // Finds the move that begins at this position, among those from `from` on.
 fn Phrase.index_at(self, position: Position, from: Size) -> Size {
+  proved require from <= @entries.size
+  claim succeeds
+    == any entry in @entries[from..] { position.is_reached(@first_count, entry.starts()) }
+
   found = @entries[from..].find_where(entry => position.is_reached(@first_count, entry.starts()))
   from + (found else fail Refusal.no_such_move(position))
 }
 
 // The later moves are danced again, since they may now begin from another stance.
 fn Phrase.spliced(self, first: Size, end: Size, moves: [Move]) -> Phrase {
+  proved require first <= end <= @entries.size
+
+  spec wanted = @moves()[..first] + moves + @moves()[end..]
+  claim if succeeds {
+    result.first_stance == @first_stance and result.first_count == @first_count
+  }
+
+  claim if succeeds { result.moves() == wanted }
+
+  // It's accepted if those moves make a phrase that's within the limits.
+  claim every finished: Phrase {
+    if finished.is_made_of(@first_stance, wanted) { succeeds }
+  }
+
   var edited = Phrase { ..self, entries: copy @entries[..first] }
-  for move in moves { edited.push(move) }
-  for entry in @entries[end..] {
+  for i, move in moves {
+    invariant edited.moves() == wanted[..first + i]
+
+    proof next_move_fits(edited, wanted)
+    edited.push(move)
+  }
+
+  for i, entry in @entries[end..] {
+    invariant edited.moves() == wanted[..first + moves.size + i]
+
+    proof next_move_fits(edited, wanted)
     edited.push(entry.move) catch :misstep(foot, step, needs, stance) {
       position = @first_count.position_after(entry.starts())
       fail Refusal.later_misstep(position, foot, step, needs, stance)
@@ -205,6 +253,35 @@ fn Phrase.spliced(self, first: Size, end: Size, moves: [Move]) -> Phrase {
   }
 
   edited
+}
+
+spec fn Phrase.is_made_of(self, stance: Stance, moves: [Move]) -> Bool {
+  @first_stance == stance and @moves() == moves and is_within_limits(@length(), @notes())
+}
+
+proof fn next_move_fits(begun: Phrase, moves: [Move]) {
+  require begun.entries.size < moves.size and begun.moves() == moves[..begun.entries.size]
+
+  spec next = moves[begun.entries.size]
+  claim every finished: Phrase {
+    if finished.is_made_of(begun.first_stance, moves) {
+      is_within_limits(begun.length() + next.length(), begun.notes() + next.note_count())
+        and if next is :dance(foot, timed) {
+          timed.step.footwork.needs.has(weight.load_on(foot, begun.last_stance()))
+        }
+    }
+  } by {
+    same_moves_give_the_same_entries(begun, finished, begun.entries.size)
+    ends_in_order(finished, begun.entries.size, finished.entries.size - 1)
+  }
+}
+
+proof fn same_moves_give_the_same_entries(one: Phrase, other: Phrase, size: Size) {
+  require size <= one.entries.size and size <= other.entries.size
+  require one.first_stance == other.first_stance and one.moves()[..size] == other.moves()[..size]
+  claim one.entries[..size] == other.entries[..size]
+
+  if size > 0 { same_moves_give_the_same_entries(one, other, size - 1) }
 }
 
 // ## Mirroring

@@ -272,7 +272,6 @@ proof fn next_move_fits(begun: Phrase, moves: [Move]) {
     }
   } by {
     same_moves_give_the_same_entries(begun, finished, begun.entries.size)
-    ends_in_order(finished, begun.entries.size, finished.entries.size - 1)
   }
 }
 

@@ -98,6 +98,34 @@ Give a step a range, and each of its sounds may last any length in it. Bridges u
 A notebook from before there were ranges opens as it was. The older program may not open it again
 after that, so copy the data folder first if you might go back.
 
+## Changing the middle of a phrase
+While you're recording, name a move by the position that `show` lists, or several as `FIRST to LAST`.
+The later moves slide to follow straight on. They keep their feet, so they have to fit your stance.
+
+    > record swing
+    OK swing: on L at count 4, 1 beat left in bar 1
+    > replace 1:1 with L hop  rest 1/6
+      took out R shuffle:2/3,1/3
+      1:1      L hop          hop@1              on L
+      1:1trip  rest 1/6                          on L
+      1:1&     R step:1       step@1&            on R
+      1:2&     L shuffle:1/4  brush@2& spank@2a  on R
+      1:3      L step         step@3             on L
+    OK swing: on L at count 3&, 1 1/2 beats left in bar 1
+    > cut 1:1&
+    ERR stance: L shuffle at 1:2& needs your left foot free, but you'd be standing on L
+    > cut 1:1trip
+      took out rest 1/6
+      1:1trip  R step:1       step@1trip                on R
+      1:2trip  L shuffle:1/4  brush@2trip spank@2+7/12  on R
+      1:2+5/6  L step         step@2+5/6                on L
+    OK swing: on L at count 3trip, 1 2/3 beats left in bar 1
+    > cut 1:1trip to 1:2+5/6
+      took out R step:1 L shuffle:1/4 L step
+    OK swing: on L at count 1trip, 3 2/3 beats left in bar 1
+
+`undo` still takes back the phrase's last move, and doesn't reverse a cut or a replacement.
+
 ## The dialogue
 `help` prints [the list of commands](src/help.txt). A reply is any number of lines indented by two
 spaces, and then `OK …`, or else it's one line of `ERR code: reason`. Capitals make no difference.
@@ -139,6 +167,11 @@ The proofs don't cover how a line is read as a command, or how its reply is put 
 - **Adding and undoing.** Adding a phrase adds just its own moves, on the same feet and at the same
   lengths, and leaves you where it does. It's refused unless you're in its first stance, and then
   accepted if there's room. Undoing takes back the last move and nothing else.
+- **Cutting and replacing** take out just the moves from the one that begins at your first position
+  to the one at your last, and put any new ones in their place. The others keep their order, feet,
+  lengths and copies of their steps. The phrase keeps its meter, first count and first stance, and
+  no other phrase or step changes. Once the moves that you name have been found, the change is
+  accepted if the finished phrase can be danced and is within the limits.
 - **Time.** A fraction is kept exactly or refused, and never refused for splitting the beat into 36
   parts or fewer, or into 48, 64 or 128. The sounds of a step or a rhythm fall at the times that its
   notes give. A phrase lasts the sum of its moves, and each sound gets the count that it's heard on,
@@ -163,7 +196,7 @@ The proofs don't cover how a line is read as a command, or how its reply is put 
 
 The proofs take the store's word that it saves, reads and discards rows as it says. They also share
 a few one-line definitions with the code: what a foot bears in each stance, a phrase's last stance,
-and a move's length and number of sounds. Those are only tested.
+and a move's start, length and number of sounds. Those are only tested.
 
 ## What's checked as it runs
 A step or a phrase that's read back from disk is checked against its rules again. Where the compiler
@@ -179,6 +212,8 @@ can't rule out an overflow or a bad index, it checks for one, and never carries 
 - That a notebook from before ranges opens whole and gives the same offers. test/run.py opens one
   that the older program wrote.
 - That entering moves, `add` and `undo` change only the phrase that you're recording.
+- That a position is refused just when it's badly written, outside the bar, before FIRST or at no
+  move, and that a replacement is refused if the finished phrase is over a limit.
 - That no offer comes twice, and the order of those with equally few steps. The search is compared
   with a slow one that tries everything, at every allowed length, on steps of up to 64 sounds.
 - That a valid command is accepted, beyond the cases above, such as a new step or a new phrase.

@@ -99,8 +99,9 @@ A notebook from before there were ranges opens as it was. The older program may 
 after that, so copy the data folder first if you might go back.
 
 ## Changing the middle of a phrase
-While you're recording, name a move by the position that `show` lists, or several as `FIRST to LAST`.
-The later moves slide to follow straight on. They keep their feet, so they have to fit your stance.
+While you're recording, name a move by the position that `show` lists, or several as
+`FIRST to LAST`. The later moves slide to follow straight on. They keep their feet, so they have to
+fit your stance.
 
     > record swing
     OK swing: on L at count 4, 1 beat left in bar 1
@@ -170,8 +171,8 @@ The proofs don't cover how a line is read as a command, or how its reply is put 
 - **Cutting and replacing** take out just the moves from the one that begins at your first position
   to the one at your last, and put any new ones in their place. The others keep their order, feet,
   lengths and copies of their steps. The phrase keeps its meter, first count and first stance, and
-  no other phrase or step changes. Once the moves that you name have been found, the change is
-  accepted if the finished phrase can be danced and is within the limits.
+  no other phrase or step changes. Unless your positions are refused as backward or outside the bar,
+  the change is accepted if moves begin there, and the result can be danced within the limits.
 - **Time.** A fraction is kept exactly or refused, and never refused for splitting the beat into 36
   parts or fewer, or into 48, 64 or 128. The sounds of a step or a rhythm fall at the times that its
   notes give. A phrase lasts the sum of its moves, and each sound gets the count that it's heard on,

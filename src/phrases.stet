@@ -200,6 +200,15 @@ pub fn Phrase.replace(edit self, span: Span, moves: [Move]) -> Cut {
   claim if fails { self == old self }
   claim if succeeds { is_replacement(old self, self, span, moves, result) }
 
+  // Unless its span is refused, it's accepted if there's such a phrase within the limits.
+  claim every finished: Phrase, named: Cut {
+    if is_replacement(old self, finished, span, moves, named)
+        and finished.is_made_of(@first_stance, finished.moves()) {
+      succeeds or (fails Refusal(:bad_count | :backward_span))
+    }
+  }
+
+  proof no_two_moves_begin_together(self)
   span.check(@first_count.meter)
   first = @index_at(span.first, 0)
   end = @index_at(span.last, first) + 1
@@ -257,6 +266,16 @@ fn Phrase.spliced(self, first: Size, end: Size, moves: [Move]) -> Phrase {
 
 spec fn Phrase.is_made_of(self, stance: Stance, moves: [Move]) -> Bool {
   @first_stance == stance and @moves() == moves and is_within_limits(@length(), @notes())
+}
+
+proof fn no_two_moves_begin_together(phrase: Phrase) {
+  claim every later in 0..phrase.entries.size {
+    every earlier in 0..later {
+      phrase.entries[earlier].starts() < phrase.entries[later].starts()
+    }
+  } by {
+    ends_in_order(phrase, earlier, later - 1)
+  }
 }
 
 proof fn next_move_fits(begun: Phrase, moves: [Move]) {

@@ -273,8 +273,6 @@ proof fn no_two_moves_begin_together(phrase: Phrase) {
     every earlier in 0..later {
       phrase.entries[earlier].starts() < phrase.entries[later].starts()
     }
-  } by {
-    ends_in_order(phrase, earlier, later - 1)
   }
 }
 

@@ -155,24 +155,26 @@ The notebook is held in memory, where the largest phrase takes about 2 MB. When 
 line that adds to it gets `ERR storage`.
 
 ## What's proved
-The proofs don't cover how a line is read as a command, or how its reply is put in words.
+These rules share one gap. It's only tested that your line is read correctly, that the phrases and
+steps which you name are the ones used, that the result is what's saved, and that the reply says so.
 
 - **Stance.** In every phrase, each step begins from the stance that the last one leaves, as soon as
   that one ends. A step is refused for your stance exactly when its foot doesn't bear what it needs,
   so one that needs a free foot is never accepted on a foot that has weight on it. Any other move is
   accepted if the phrase has room.
 - **Lengths.** In every phrase and offer, each sound has a length that the move's own copy of its
-  step allows, and an opening silence is unchanged. A move gets just the lengths that you give, and
-  is refused for them exactly when their number is wrong or one isn't allowed. Otherwise they're
-  only refused if they come to over 5,000 beats.
+  step allows, and an opening silence is unchanged. A move gets just the lengths that you give.
+  They're refused if you give the wrong number of them, or one that isn't allowed. Any others are
+  accepted, unless the move would last over 5,000 beats.
 - **Adding and undoing.** Adding a phrase adds just its own moves, on the same feet and at the same
-  lengths, and leaves you where it does. It's refused unless you're in its first stance, and then
-  accepted if there's room. Undoing takes back the last move and nothing else.
+  lengths, and leaves you where it does. You have to be in its first stance. If you are, and there's
+  room, it's accepted. Undoing takes back the last move and nothing else.
 - **Cutting and replacing** take out just the moves from the one that begins at your first position
   to the one at your last, and put any new ones in their place. The others keep their order, feet,
   lengths and copies of their steps. The phrase keeps its meter, first count and first stance, and
-  no other phrase or step changes. Unless your positions are refused as backward or outside the bar,
-  the change is accepted if moves begin there, and the result can be danced within the limits.
+  no other phrase or step changes. The check that your positions are in order and inside the bar is
+  only tested. Once they pass it, the change is accepted if a move begins at each, and the result
+  can be danced within the limits.
 - **Time.** A fraction is kept exactly or refused, and never refused for splitting the beat into 36
   parts or fewer, or into 48, 64 or 128. The sounds of a step or a rhythm fall at the times that its
   notes give. A phrase lasts the sum of its moves, and each sound gets the count that it's heard on,
@@ -180,20 +182,24 @@ The proofs don't cover how a line is read as a command, or how its reply is put 
 - **Every offer is a bridge.** It begins on the count and the stance that the first phrase ends on,
   and lands in the stance that the next one begins from. It lasts exactly as long as the rhythm, has
   just the rhythm's sounds at just their times, and uses only saved steps that you haven't left out.
-  A rest follows a step only if its last sound can't fill its room, and that sound then has its own
-  length. An offer can be chosen for keeping exactly when it still connects the two phrases, and its
-  steps are still yours, with the same ranges.
+  A rest follows a step only if its last sound isn't allowed to last until the next step or the
+  gap's end. That sound then has its own length. A bridge may bring the next phrase in on another
+  count than it was recorded from, and the note that tells you so is only tested.
 - **No bridge is missed.** If the steps that you haven't left out make such a bridge, at any lengths
-  that they allow, the offers have one with those steps on those feet, or else there are 50 that
-  have no more steps. The fewest steps come first. The search always ends with an answer, given
-  enough memory and stack. It's refused just if one of its phrases, or a step that you leave out, is
-  missing.
+  that they allow, you're offered those steps on those feet. The one exception is when you already
+  have 50 offers, and none has more steps than that bridge. The fewest steps come first. The search
+  always ends with an answer, given enough memory and stack. It's refused just if one of its
+  phrases, or a step that you leave out, is missing.
+- **Keeping.** You can choose an offer exactly when its first count and its stances still fit the
+  two phrases, and each of its steps is still defined just as it was for the search.
 - **Mirroring** puts every step on the other foot and keeps the timing. Doing it twice gives back
   the original.
 - **A refused line** leaves you in the same mode, with the same offers, and has the store discard
-  its edits. A command makes at most one change, and one that edits the notebook only gets `OK` once
-  the store has kept it. Saving a new phrase never replaces another. Defining or forgetting a step,
-  saving a new phrase or erasing one leaves all the others alone.
+  its edits. But a line that gets `ERR storage` may have been saved all the same, so look before you
+  enter it again.
+- **Saving.** A command makes at most one change, and one that edits the notebook only gets `OK`
+  once the store has kept it. Saving a new phrase never replaces another. Defining or forgetting a
+  step, saving a new phrase or erasing one leaves all the others alone.
 
 The proofs take the store's word that it saves, reads and discards rows as it says. They also share
 a few one-line definitions with the code: what a foot bears in each stance, a phrase's last stance,

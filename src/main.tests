@@ -726,6 +726,55 @@ test "whatever fails, a replacement is kept whole or not at all, and an accepted
   })
 }
 
+// ## After a refused record, rhythm or bridge
+
+// She's left recording the verse, on R at count 3.
+fn record_chorus_then_verse() {
+  define_with_ranges()
+  say_all(["record chorus L", "R shuffle R step", "record verse L", "R shuffle L hop R step"])
+}
+
+test "a refused record ends the recording, and a misspelled command doesn't" {
+  with_server(() => {
+    record_chorus_then_verse()
+    expect_refused("missing", ["record chorsu"])
+    expect_refused("mode", ["cut 1:1 to 1:2", "undo", "rest 1"])
+    verse = say("show verse").lines().map(line => copy line)
+    expect verse.size == 4 and verse[3] == "OK verse: 2 beats in 4, from 1:1 on L to 1:3 on R"
+
+    for (line, code) in [("record chorus L", "taken"), ("record coda Q", "syntax")] {
+      say_all(["record verse"])
+      expect_refused(code, [line])
+      expect_refused("mode", ["rest 1"])
+    }
+
+    say_all(["record verse"])
+    expect_refused("unknown", ["recrod chorus"])
+    expect_refused("missing", ["bridge verse to chorsu"])
+    expect say("rest 1").ends_with("OK verse: on R at count 4, 1 beat left in bar 1")
+  })
+}
+
+test "a refused rhythm drops her offers, and a refused bridge ends the bridging" {
+  with_server(() => {
+    record_chorus_then_verse()
+    say_all(["rest 1", "bridge verse to chorus"])
+    expect say("rhythm 1/2 1/2").ends_with("OK offers 1 to 2 of 2, filling 1 beat")
+    expect_refused("missing", ["rhythm 1/3 1/3 1/3 without shufle", "keep 1 as link"])
+    expect_refused("empty", ["more"])
+    expect say("rhythm 1/3 1/3 1/3").ends_with("OK offers 1 to 3 of 3, filling 1 beat")
+    expect_refused("missing", ["record chorsu"])
+    expect say("keep 1 as link") == """
+        1:4     L shuffle:1/3  brush@4 spank@4trip  on R
+        1:4let  L step:1/3     step@4let            on L
+      OK link: 1 beat in 4, from 1:4 on R to 2:1 on L
+      """
+
+    expect_refused("missing", ["bridge chorus to vrese"])
+    expect_refused("mode", ["rhythm 1/2 1/2", "keep 1 as other"])
+  })
+}
+
 // ## Every kind of edit, when things fail
 
 fn whole_notebook(on: Str) -> Text {

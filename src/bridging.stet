@@ -24,6 +24,12 @@ pub type Bridging {
 
 pub fn Bridging.new(from: Name, to: Name) -> Bridging { Bridging { from, to } }
 
+pub spec fn Bridging.has_offers(self) -> Bool { not @offers.is_empty() }
+
+pub spec fn Bridging.has_same_phrases(self, other: Bridging) -> Bool {
+  @from == other.from and @to == other.to
+}
+
 // A bridge begins on the count and the stance that one phrase ends on, and lands ready for the
 // next.
 spec fn Bridging.is_connected_by(self, bridge: Phrase, book: Notebook) -> Bool {
@@ -142,7 +148,7 @@ pub fn Bridging.show_more(edit self, warnings: [Text] = []) -> Text {
 
 // Returns the offer with this number, counting from 1.
 pub fn Bridging.choose(self, book: Notebook, number: Int) -> Phrase {
-  claim if succeeds { @offers.get(number - 1) == result }
+  claim if succeeds { @has_offers() and @offers.get(number - 1) == result }
 
   // An offer can be kept exactly when it's still right for the notebook as it is now.
   claim if @offers.get(number - 1) is some(offer) {

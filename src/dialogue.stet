@@ -14,6 +14,8 @@ const help: Str = embed "help.txt"
 // the notebook, so a dropped connection loses nothing.
 pub type Mode = browsing | recording(phrase: Name) | bridging(Bridging)
 
+pub spec fn Mode.has_offers(self) -> Bool { self is :bridging(between) and between.has_offers() }
+
 pub fn respond(edit mode: Mode, command: Command) -> Text {
   // A line that fails leaves her in the same mode, with the same offers.
   claim if fails { mode == old mode }

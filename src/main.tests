@@ -775,6 +775,47 @@ test "a refused rhythm drops her offers, and a refused bridge ends the bridging"
   })
 }
 
+// Finds out what a connection is in the middle of, by trying to go on with it.
+fn doing(on: Str) -> Str {
+  if say("rest 4", on).contains("OK verse:") { return "recording" }
+  if say("keep 1 as {on}", on).contains("OK {on}:") { return "choosing" }
+  if say("rhythm 1", on).ends_with("filling 1 beat") { "bridging" } else { "nothing" }
+}
+
+test "whatever the error, a refused line ends just what it was to replace, on its own connection" {
+  (line, code, if_recording, if_choosing) = each(
+    ("record", "syntax", "nothing", "choosing"),
+    (" \tRECORD\tcoda", "missing", "nothing", "choosing"),
+    ("record verse L", "taken", "nothing", "choosing"),
+    ("record coda L from 1+1/37", "inexact", "nothing", "choosing"),
+    ("record coda L", "storage", "nothing", "choosing"),
+    ("rhythm", "syntax", "recording", "bridging"),
+    (" Rhythm 1/37", "inexact", "recording", "bridging"),
+    ("rhythm rest:1", "silent", "recording", "bridging"),
+    ("rhythm 5000 1", "limit", "recording", "bridging"),
+    ("bridge verse", "syntax", "recording", "nothing"),
+    ("BRIDGE verse to coda", "missing", "recording", "nothing"),
+    ("records coda", "unknown", "recording", "choosing"),
+    ("show record", "missing", "recording", "choosing"),
+    ("mirror verse as coda", "storage", "recording", "choosing"),
+  )
+  is_recording = each(true, false)
+  with_server(() => {
+    record_verse_and_chorus()
+    for on in ["studio", "upstairs"] {
+      _ = say(if is_recording { "record verse" } else { "bridge verse to chorus\nrhythm 1" }, on)
+    }
+
+    original = whole_notebook("studio")
+    if code == "storage" { set_disk_fault(:full) }
+    expect_refused(code, [line])
+    set_disk_fault(:ok)
+    expect whole_notebook("studio") == original
+    expect doing("studio") == if is_recording { if_recording } else { if_choosing }
+    expect doing("upstairs") == if is_recording { "recording" } else { "choosing" }
+  })
+}
+
 // ## Every kind of edit, when things fail
 
 fn whole_notebook(on: Str) -> Text {
@@ -852,7 +893,7 @@ fn random_lines(edit rng: random.Rng, plain: Model) -> List<Text> {
   stance = pick(edit rng, ["L", "R", "both"])
   rhythm = pick(edit rng, ["rest:1/4 1", "1/2 1/2", "1/3 1/3 2", "rest:1/5 1/4 1/4 1/4 1"])
     + pick(edit rng, ["", "", "", " without {step}", " without x z"])
-  match rng.below(33) {
+  match rng.below(35) {
     0..=2 => [definition]
     3 => ["forget {step}"]
     4..=5 => ["erase {phrase}"]
@@ -883,6 +924,11 @@ fn random_lines(edit rng: random.Rng, plain: Model) -> List<Text> {
     26..=30 => ["record {phrase}"]
       + List.filled_by(4, _ => random_move(edit rng))
       + [random_change(edit rng, plain.positions(phrase))]
+    31..=32 => [
+      pick(edit rng, ["record", "bridge", "rhythm", "recrod", "records", "brigde", "rythm"])
+        + pick(edit rng, ["", " ?"]),
+      pick(edit rng, ["rest 1/4", "keep 1 as {phrase}", "rhythm {rhythm}"]),
+    ]
     else => ["keep 1 as {phrase}"]
   }
 }
@@ -896,6 +942,7 @@ fn say_to_both(edit plain: Model, line: Str, on: Str) -> Text {
   reply = say(line, on)
   next = plain.after(line, on, reply) catch refused {
     expect reply.starts_with("ERR {refused.code}:")
+    plain.refuse(line, on)
     return refused.code
   }
 
@@ -960,8 +1007,8 @@ test "they still agree after a long session, in which each command is accepted a
     ("replace", "ok missing syntax range stance mode"),
     ("mirror", "ok missing taken"),
     ("erase", "ok missing"),
-    ("bridge", "ok missing"),
-    ("rhythm", "ok missing mode"),
+    ("bridge", "ok missing syntax"),
+    ("rhythm", "ok missing syntax mode"),
     ("keep", "ok missing taken stale mode"),
   ] {
     for ending in endings.words() { expect outcomes.has("{command} {ending}") }

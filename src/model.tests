@@ -247,7 +247,7 @@ pub fn Model.after(self, line: Str, on: Str, reply: Str) -> Model {
       next.save_new(name, Phrase { meter: number(meter), offset, stance })
       next.modes[on] = :recording(name)
     }
-    ["record", name] => {
+    ["record", name] if name != "?" => {
       _ = @phrase(name)
       next.modes[on] = :recording(name)
     }
@@ -255,7 +255,8 @@ pub fn Model.after(self, line: Str, on: Str, reply: Str) -> Model {
       _ = (@phrase(from), @phrase(to))
       next.modes[on] = :bridging(from, to, none)
     }
-    ["oops"] => fail Refused { code: "unknown" }
+    ["oops" | "recrod" | "records" | "brigde" | "rythm", ..] => fail Refused { code: "unknown" }
+    [_, "?"] | ["record" | "bridge" | "rhythm"] => fail Refused { code: "syntax" }
     [_, "1/37"] => fail Refused { code: "inexact" }
     ["done"] => next.modes[on] = :browsing
     ["rhythm", ..] => {
@@ -320,6 +321,15 @@ fn Model.offer_to_keep(self, mode: Mode) -> Phrase {
   }
 
   offer
+}
+
+// A refused line leaves the notebook alone, but not always the mode of its own connection.
+pub fn Model.refuse(edit self, line: Str, on: Str) {
+  match (line.words().list()[0], @modes.get(on) else Mode.browsing) {
+    ("record", :recording(_)) | ("bridge", :bridging(_, _, _)) => @modes[on] = :browsing
+    ("rhythm", :bridging(from, to, _)) => @modes[on] = :bridging(from, to, none)
+    else => {}
+  }
 }
 
 // A restart closes every connection.

@@ -84,6 +84,9 @@ pub fn parse(line: Str) -> Command {
   }
 }
 
+// This says what a line was meant to be, even if the rest of it can't be read.
+pub fn first_word(line: Str) -> Text { (line.words().first() else "").lower_ascii() }
+
 fn parse_name(word: Str) -> Name { Name.of(word) else fail Refusal.bad_name }
 
 // ## Steps

@@ -49,8 +49,24 @@ fn next_line(edit connection: listener.Connection) -> Text {
 data Reply { text: Text, is_last: Bool = false }
 
 fn answer(edit mode: Mode, line: Str, is_first_line: Bool) -> Reply {
-  // A line that can't be read, or is refused, leaves her in the same mode.
-  claim if dialogue.respond never returned _ { mode == old mode }
+  spec word = protocol.first_word(line)
+
+  // If a line can't be read or is refused, her next ones can't act on what it was to replace.
+  claim if dialogue.respond never returned _ and word == "record" { mode is not :recording(_) }
+  claim if dialogue.respond never returned _ and word is "rhythm" | "bridge" {
+    not mode.has_offers()
+  }
+
+  // She loses nothing else by it.
+  claim if dialogue.respond never returned _ {
+    match old mode {
+      :recording(_) if word == "record" => mode is :browsing
+      :bridging(_) if word == "bridge" => mode is :browsing
+      :bridging(before) if word == "rhythm" =>
+        mode is :bridging(after) and after.has_same_phrases(before)
+      else => mode == old mode
+    }
+  }
 
   command = protocol.parse(line) catch refusal {
     // A client that opens with something else may be speaking another protocol, so its later lines

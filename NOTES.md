@@ -14,13 +14,16 @@
    they allow, I'm offered one.
 4. Triplets and other fractions are never rounded.
 5. Mirroring a phrase swaps my feet and nothing else, and doing it twice gives back the original.
-6. What the notebook has accepted is never lost, and a line that it refuses changes nothing.
+6. What the notebook has accepted is never lost, and a line that it refuses changes nothing in it.
 7. No sound in a phrase or an offer has a length that its step didn't allow when it was entered or
    offered.
 8. A notebook from before there were ranges opens whole, and its steps give the same offers.
 9. When I cut or replace moves, those that I don't name keep their order, feet and lengths, even if
    their steps have since been redefined or forgotten.
 10. A cut or a replacement changes no other phrase, even one that was copied from this one.
+11. After a refused `record`, no move or edit lands on the phrase that I was recording, until I
+    record it again. After a refused `rhythm` or `bridge`, I can't keep an earlier offer. Any other
+    refused line leaves my mode and offers alone, and none touches another connection's.
 
 ## Other rules
 - A step has at least one sound. A silent shift of weight is written as part of the step that
@@ -62,15 +65,15 @@
   follows, and in a shorter one the step doesn't fit. So the same steps on the same feet are offered
   once.
 - `without` leaves steps out of that one search, and out of its reason for finding no bridge. If it
-  names a step that she doesn't have, she gets `ERR missing` and keeps her earlier offers.
+  names a step that she doesn't have, she gets `ERR missing`.
 - Offers with equally few steps go by the first step's name, then its foot with L before R, then the
   second step in the same way, and so on. Rests aren't counted.
 - An offer can't be kept if one of its steps has been changed or forgotten since the search, even if
   only in its range, or if it no longer connects its two phrases.
 - Each connection has its own mode. `record` and `bridge` switch it without a `done`, and the
   commands that belong to neither mode work in both. Several connections may record the same phrase.
-- A refused `record` doesn't stop the recording that she's in. So if she pastes a sketch whose name
-  is taken, its moves go on the end of the phrase that she was recording, which each reply names.
+- A line begins with `record`, `rhythm` or `bridge` if that's its whole first word, in any capitals.
+  So `records` and `recordverse` are misspelled commands, and end nothing.
 - A recording goes by the phrase's name. If that phrase is erased and the name is given to a new
   one, her next move, `undo`, `cut` or `replace` changes the new one.
 - There's one notebook and no sign-in, and the server listens only on the loopback address. Any

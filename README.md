@@ -127,6 +127,17 @@ fit your stance.
 
 `undo` still takes back the phrase's last move, and doesn't reverse a cut or a replacement.
 
+## When a line is refused
+A refused line changes nothing in the notebook. So that the rest of a paste can't land in the wrong
+place, three commands end something when they get any `ERR`:
+
+- **`record`** ends the recording that you're in. If you're bridging, that carries on.
+- **`rhythm`** drops your offers, and leaves you bridging the same phrases.
+- **`bridge`** ends the bridging. Neither it nor `rhythm` ends a recording.
+
+A misspelled command such as `recrod` can't be told from other slips, so it ends nothing. The lines
+that you paste after it still go to the phrase that you were recording.
+
 ## The dialogue
 `help` prints [the list of commands](src/help.txt). A reply is any number of lines indented by two
 spaces, and then `OK …`, or else it's one line of `ERR code: reason`. Capitals make no difference.
@@ -194,9 +205,12 @@ steps which you name are the ones used, that the result is what's saved, and tha
   two phrases, and each of its steps is still defined just as it was for the search.
 - **Mirroring** puts every step on the other foot and keeps the timing. Doing it twice gives back
   the original.
-- **A refused line** leaves you in the same mode, with the same offers, and has the store discard
-  its edits. But a line that gets `ERR storage` may have been saved all the same, so look before you
-  enter it again.
+- **A refused line.** After a refused `record` you aren't recording, and after a refused `rhythm` or
+  `bridge` you have no offer to choose. A refused `bridge` ends the bridging, and a refused `rhythm`
+  leaves you bridging the same phrases. In every other case your mode and offers stay as they were.
+  Finding the line's first word is only tested. The store is told to discard a refused line's edits.
+  But a line that gets `ERR storage` may have been saved all the same, so look before you enter it
+  again.
 - **Saving.** A command makes at most one change, and one that edits the notebook only gets `OK`
   once the store has kept it. Saving a new phrase never replaces another. Defining or forgetting a
   step, saving a new phrase or erasing one leaves all the others alone.

@@ -121,6 +121,8 @@ pub fn Bridging.try_rhythm(edit self, book: Notebook, rhythm: Rhythm, without: [
   @show_more(sheet.entrance_warnings(@to, next.first_count, entrance))
 }
 
+pub fn Bridging.drop_offers(edit self) { self = Bridging(@from, @to) }
+
 fn why_none(gap: Gap, vocabulary: [Step]) -> Text {
   landings = Stance.all.filter(to => not bridges.find(Gap { ..gap, to }, vocabulary, 1).is_empty())
   if landings.is_empty() {

@@ -16,8 +16,19 @@ pub type Mode = browsing | recording(phrase: Name) | bridging(Bridging)
 
 pub spec fn Mode.has_offers(self) -> Bool { self is :bridging(between) and between.has_offers() }
 
+// A line that begins with this word was refused. She may have pasted more lines after it, and they
+// mustn't act on the recording, the phrases or the offers that it was to replace.
+pub fn Mode.abandon(edit self, first_word: Str) {
+  match first_word {
+    "record" => if self is :recording(_) { self = :browsing }
+    "bridge" => if self is :bridging(_) { self = :browsing }
+    "rhythm" => if edit self is :bridging(between) { between.drop_offers() }
+    else => {}
+  }
+}
+
 pub fn respond(edit mode: Mode, command: Command) -> Text {
-  // A line that fails leaves her in the same mode, with the same offers.
+  // A command that fails leaves the mode and the offers as they were, for `abandon` to decide on.
   claim if fails { mode == old mode }
 
   // A line is at most one change to the notebook, and isn't refused once that has been kept.

@@ -436,7 +436,7 @@ test "an offer can't be kept once its phrases or its steps have changed" {
   })
 }
 
-test "each mode's commands work only in it, and a refused line doesn't change the mode" {
+test "each mode's commands work only in it, and a refused bridge doesn't end a recording" {
   with_server(() => {
     record_verse_and_chorus()
     expect say("bridge verse to coda").starts_with("ERR missing:")
@@ -593,7 +593,8 @@ test "steps are left out of just the one search, and only if she has them" {
         == "ERR missing: you have no step called wing"
     }
 
-    say_all(["keep 3 as link"])
+    expect say("keep 3 as link") == "ERR missing: there's no offer 3"
+    say_all(["rhythm 1/3 1/3 1/3", "keep 3 as link"])
   })
 }
 

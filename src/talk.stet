@@ -68,24 +68,31 @@ fn answer(edit mode: Mode, line: Str, is_first_line: Bool) -> Reply {
     }
   }
 
-  command = protocol.parse(line) catch refusal {
-    // A client that opens with something else may be speaking another protocol, so its later lines
-    // mustn't run. After that, an unknown word is only a typing slip.
-    is_stranger = is_first_line and refusal is :unknown_command
-    return Reply { text: "ERR {refusal.explain()}", is_last: is_stranger }
-  }
-
-  text = dialogue.respond(edit mode, command) catch e {
+  carry_out(edit mode, line) catch e {
+    mode.abandon(protocol.first_word(line))
     match e {
-      Refusal(refusal) => "ERR {refusal.explain()}"
+      // A client that opens with something else may be speaking another protocol, so its later
+      // lines mustn't run. After that, an unknown word is only a typing slip.
+      Refusal(refusal) => Reply {
+        text: "ERR {refusal.explain()}",
+        is_last: is_first_line and refusal is :unknown_command,
+      }
       error.Error(failure) => {
         Log.line("couldn't save a change: {failure}")
-        "ERR storage: that may not have been saved, so look before you enter it again"
+        Reply {
+          text: "ERR storage: that may not have been saved, so look before you enter it again",
+        }
       }
     }
   }
+}
 
-  Reply { text, is_last: command is :quit }
+fn carry_out(edit mode: Mode, line: Str) -> Reply {
+  claim if fails { mode == old mode }
+  claim succeeds == (dialogue.respond returned _)
+
+  command = protocol.parse(line)
+  Reply { text: dialogue.respond(edit mode, command), is_last: command is :quit }
 }
 
 // The listener calls this whenever a connection ends, unless handle_connection returned normally.

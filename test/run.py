@@ -1,5 +1,5 @@
 #!/usr/bin/env python3
-"""Tries the built server at its largest sizes, with many clients, a kill and old data."""
+"""Tries the built server at its largest sizes, with many clients, full memory and old data."""
 import contextlib
 import os
 import socket
@@ -12,6 +12,7 @@ PORT = int(os.environ["PORT"])
 SOUND = "s" * 40
 QUICKER = "1000000000001/577614211574400"
 SLOWER = "1000000000003/577614211574400"
+OK_OR_FULL = ("OK", "ERR storage:")
 
 
 @contextlib.contextmanager
@@ -46,6 +47,14 @@ class Client:
         reply = self.read_reply()
         assert reply[-1].startswith(expected), f"{line[:60]} gave {reply[-1]!r}"
         return reply
+
+    def paste(self, lines):
+        """Sends the lines together, and returns the last line of each one's reply."""
+        self.socket.sendall("".join(f"{line}\n" for line in lines).encode())
+        return [self.read_reply()[-1] for _ in lines]
+
+    def fits(self, line):
+        return self.say(line, OK_OR_FULL)[-1].startswith("OK")
 
 
 def a_web_page_runs_nothing():
@@ -191,6 +200,31 @@ def longest_listings():
     assert len(taken_out.split()) == 2 + 2 * 4937
 
 
+def copies_until_full(client, name):
+    copies = []
+    while client.fits(f"mirror {name} as {name}-{len(copies)}"):
+        copies.append(f"{name}-{len(copies)}")
+    return copies
+
+
+def a_long_phrase_fills_memory(fewest_copies):
+    client = Client()
+    client.say("define shuffle any -> same a:1/4")
+    client.say("record a L")
+    for _ in range(10):
+        client.say("R shuffle " * 490)
+    copies = copies_until_full(client, "a")
+    assert len(copies) >= fewest_copies, len(copies)
+    for line in ["rest 1", "undo", "cut 1:1"]:
+        client.say(line, OK_OR_FULL)
+    replies = client.paste(["record tiny L", "rest 1", "record a", "rest 1"])
+    assert all(reply.startswith(OK_OR_FULL + ("ERR mode:",)) for reply in replies), replies
+    for name in copies:
+        client.say(f"erase {name}")
+    client.say("record a")
+    client.say("rest 1")
+
+
 def the_old_notebook_is_whole():
     """These are the replies of the program that wrote it."""
     client = Client()
@@ -250,6 +284,10 @@ with running_server() as restarted:
 
 with running_server("small", STET_MEMORY="64M"):  # That's room for about one connection.
     longest_listings()
+
+for limit, fewest_copies in [("64M", 22), ("100M", 38)]:
+    with running_server(f"full-{limit}", STET_MEMORY=limit):
+        a_long_phrase_fills_memory(fewest_copies)
 
 # The last version without ranges wrote this, from README.md's session up to its `mirror`.
 with tarfile.open(os.path.join(os.path.dirname(__file__), "before-ranges.tar.gz")) as archive:

@@ -225,6 +225,79 @@ def a_long_phrase_fills_memory(fewest_copies):
     client.say("rest 1")
 
 
+def every_command_as_memory_fills(client, sounds, moves):
+    """Ever smaller phrases fill memory to the brim, and each command is tried at its largest.
+
+    Returns the phrases that took up the room, and the others' lengths by the replies that she got.
+    """
+    wide = f" {SOUND}:{QUICKER}" * 64
+    for i in range(200):
+        client.say(f"define wide-{i} any -> same{wide}")
+    client.say(f"define {SOUND} any -> same" + f" {SOUND}:1/{sounds}" * sounds)
+    client.say("record large L")
+    for _ in range(moves // 25):
+        client.say(f"R {SOUND} " * 25)
+    for name, rests in [("medium", 400), ("small", 40)]:
+        client.say(f"record {name} L")
+        client.say("rest 1 " * rests)
+
+    beats, fillers = {"large": moves}, []
+    search = "rhythm" + f" 1/{sounds}" * 64
+    for name in ["large", "medium", "small"]:
+        client.say("bridge large to large")
+        client.fits(search)  # The connection holds these offers while memory fills.
+        fillers += copies_until_full(client, name)
+        client.say(f"erase {fillers.pop()}")
+        if not client.fits(search):
+            client.say("keep 1 as link", "ERR missing")
+        elif client.fits(f"keep 1 as link-{name}"):
+            beats[f"link-{name}"] = 64 // sounds
+
+        client.say("record large")
+        edits = {"rest 1": 1, "undo": -1, "cut 1:1": -1, "replace 1:1 with rest 1 rest 1": 1}
+        replies = client.paste([*edits, "show large", "steps", "phrases", "help", "done"])
+        assert all(reply.startswith(OK_OR_FULL) for reply in replies), replies
+        beats["large"] += sum(n for n, reply in zip(edits.values(), replies) if reply[:2] == "OK")
+
+        client.fits(f"define after-{name} any -> same{wide}")
+        if client.fits(f"record new-{name} R"):
+            beats[f"new-{name}"] = moves if client.fits("add large-0") else 0
+    client.say("phrases")  # She has to be able to see what she could erase.
+    return fillers, beats
+
+
+def erasing_makes_room(client, fillers, beats):
+    """What's left is just what got OK."""
+    for name in reversed(fillers):
+        client.say(f"erase {name}")
+    rows = [line.split() for line in client.say("phrases")[:-1]]
+    listed = {name.rstrip(":"): int(length) for name, length, *_ in rows}
+    assert listed == {"medium": 400, "small": 40, **beats}, (listed, beats)
+    client.say("mirror large as again")
+
+
+def several_clients_fill_memory():
+    """They take the room from under one another, and each pastes lines with long replies."""
+    clients = {f"dancer-{i}": Client() for i in range(3)}
+    for name, client in clients.items():
+        client.say(f"define {SOUND} any -> same {SOUND}:30/31")
+        client.say(f"record {name} L")
+        for _ in range(49):
+            client.say(f"R {SOUND} " * 100)
+
+    def fill(name):
+        client = clients[name]
+        copies = copies_until_full(client, name)
+        replies = client.paste(["undo", f"show {name}", "cut 1:1", "rest 1"] * 10)
+        assert all(reply.startswith(OK_OR_FULL) for reply in replies), replies
+        return copies
+
+    with ThreadPoolExecutor(3) as pool:
+        copies = [name for share in pool.map(fill, clients) for name in share]
+    listed = [line.split(":")[0].strip() for line in clients["dancer-0"].say("phrases")[:-1]]
+    assert listed == sorted([*clients, *copies])
+
+
 def the_old_notebook_is_whole():
     """These are the replies of the program that wrote it."""
     client = Client()
@@ -288,6 +361,23 @@ with running_server("small", STET_MEMORY="64M"):  # That's room for about one co
 for limit, fewest_copies in [("64M", 22), ("100M", 38)]:
     with running_server(f"full-{limit}", STET_MEMORY=limit):
         a_long_phrase_fills_memory(fewest_copies)
+
+for limit, sounds, moves, restarts in [
+    ("64M", 1, 4900, False),
+    ("64M", 32, 150, True),
+    ("100M", 2, 2450, True),
+]:
+    with running_server(f"brim-{sounds}", STET_MEMORY=limit):
+        filler = Client()
+        written = every_command_as_memory_fills(filler, sounds, moves)
+        if not restarts:
+            erasing_makes_room(filler, *written)
+    if restarts:
+        with running_server(f"brim-{sounds}", STET_MEMORY=limit):
+            erasing_makes_room(Client(), *written)
+
+with running_server("crowded", STET_MEMORY="160M"):
+    several_clients_fill_memory()
 
 # The last version without ranges wrote this, from README.md's session up to its `mirror`.
 with tarfile.open(os.path.join(os.path.dirname(__file__), "before-ranges.tar.gz")) as archive:

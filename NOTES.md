@@ -24,6 +24,7 @@
 11. After a refused `record`, no move or edit lands on the phrase that I was recording, until I
     record it again. After a refused `rhythm` or `bridge`, I can't keep an earlier offer. Any other
     refused line leaves my mode and offers alone, and none touches another connection's.
+12. When the notebook fills memory, each line still gets its reply, and erasing phrases makes room.
 
 ## Other rules
 - A step has at least one sound. A silent shift of weight is written as part of the step that

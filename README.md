@@ -163,7 +163,8 @@ spaces, and then `OK …`, or else it's one line of `ERR code: reason`. Capitals
 There's room for 1,000 steps and 10,000 phrases. A step or a rhythm has up to 64 sounds, a phrase up
 to 5,000 sounds and rests, and each lasts up to 5,000 beats. A line has up to 8,192 bytes.
 The notebook is held in memory, where the largest phrase takes about 2 MB. When memory is full, a
-line that adds to it gets `ERR storage`.
+line that doesn't fit gets `ERR storage`, and the connection stays open. That may be a line that
+only lists or shortens a long phrase. Erase some phrases to make room.
 
 ## What's proved
 These rules share one gap. It's only tested that your line is read correctly, that the phrases and
@@ -243,3 +244,5 @@ can't rule out an overflow or a bad index, it checks for one, and never carries 
   connections can work at once. There's just one copy, so back up the data folder: if a file in it
   is cut short after a crash, the server starts without the lines that were cut.
 - The largest sizes, which test/run.py tries on the built server.
+- That each line gets its reply when memory is full, and that erasing makes room. test/run.py fills
+  memory at limits from 64 MB to 160 MB.

@@ -17,7 +17,8 @@ const page_size = 5
 pub type Bridging {
   from: Name,
   to: Name,
-  offers: List<Phrase> = [],  // These are for her latest rhythm.
+  // These are for her latest rhythm. They're frozen, since the mode is copied for each line.
+  offers: Frozen<List<Phrase>> = Frozen.of([]),
   shown: Size = 0,
 }
   claim @shown <= @offers.size
@@ -113,7 +114,7 @@ pub fn Bridging.try_rhythm(edit self, book: Notebook, rhythm: Rhythm, without: [
   }
 
   vocabulary = book.vocabulary_without(without)
-  @offers = bridges.find(gap, vocabulary, max_offers)
+  @offers = Frozen.of(bridges.find(gap, vocabulary, max_offers))
   @shown = 0
   if @offers.is_empty() { return ok("no bridge: {why_none(gap, vocabulary)}") }
 

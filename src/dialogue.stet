@@ -1,4 +1,5 @@
-// Carries out each command, and returns its reply.
+// Carries out each command, and returns its reply. A reply that may be long is written inside the
+// command's change, so that nothing is saved if there's no memory to write it.
 import ./bars { Span }
 import ./bridging { Bridging }
 import ./names { Name }
@@ -96,13 +97,11 @@ fn show(name: Name, phrase: Phrase) -> Text {
 }
 
 fn mirror(name: Name, image_name: Name) -> Text {
-  image = notebook.change(book => {
-    mirrored = book.phrase(name).mirrored()
-    book.add_phrase(image_name, mirrored)
-    mirrored
+  notebook.change(book => {
+    image = book.phrase(name).mirrored()
+    book.add_phrase(image_name, image)
+    show(image_name, image)
   })
-
-  show(image_name, image)
 }
 
 fn finish(edit mode: Mode) -> Text {
@@ -126,15 +125,14 @@ fn Mode.phrase_being_recorded(self) -> Name {
 }
 
 fn enter(name: Name, cues: [Cue]) -> Text {
-  phrase = notebook.change(book => {
+  notebook.change(book => {
     // The whole line's lengths are checked before any of its stances.
     moves = cues.map(cue => look_up(book, cue))
     edit recorded = book.phrase_to_edit(name)
     for move in moves { recorded.push(move) }
-    copy recorded
+    listing = sheet.counted_moves(recorded, recorded.entries.size - cues.size)
+    ok(sheet.progress(name, recorded), listing)
   })
-
-  ok(sheet.progress(name, phrase), sheet.counted_moves(phrase, phrase.entries.size - cues.size))
 }
 
 fn look_up(book: Notebook, cue: Cue) -> Move {
@@ -145,36 +143,32 @@ fn look_up(book: Notebook, cue: Cue) -> Move {
 }
 
 fn add(name: Name, next_name: Name) -> Text {
-  (phrase, warnings) = notebook.change(book => {
+  notebook.change(book => {
     next = book.phrase(next_name)
     edit recorded = book.phrase_to_edit(name)
     entrance = recorded.last_count()
     recorded.append(next)
-    (copy recorded, sheet.entrance_warnings(next_name, next.first_count, entrance))
+    warnings = sheet.entrance_warnings(next_name, next.first_count, entrance)
+    ok(sheet.progress(name, recorded), warnings)
   })
-
-  ok(sheet.progress(name, phrase), warnings)
 }
 
 fn undo(name: Name) -> Text {
-  (phrase, move) = notebook.change(book => {
+  notebook.change(book => {
     edit recorded = book.phrase_to_edit(name)
     last = recorded.pop() else fail Refusal.nothing_to_undo
-    (copy recorded, last)
+    ok(sheet.progress(name, recorded), ["took back {sheet.move_text(last)}"])
   })
-
-  ok(sheet.progress(name, phrase), ["took back {sheet.move_text(move)}"])
 }
 
 fn replace_moves(name: Name, span: Span, cues: [Cue]) -> Text {
-  (phrase, cut) = notebook.change(book => {
+  notebook.change(book => {
     moves = cues.map(cue => look_up(book, cue))
-    taken = book.replace_moves(name, span, moves)
-    (book.phrase(name), taken)
+    cut = book.replace_moves(name, span, moves)
+    phrase = book.phrase(name)
+    taken_out = "took out {cut.moves.map(sheet.move_text).join(" ")}"
+    ok(sheet.progress(name, phrase), [taken_out] + sheet.counted_moves(phrase, cut.first))
   })
-
-  taken_out = "took out {cut.moves.map(sheet.move_text).join(" ")}"
-  ok(sheet.progress(name, phrase), [taken_out] + sheet.counted_moves(phrase, cut.first))
 }
 
 // ## Bridging
@@ -191,11 +185,9 @@ fn Mode.current_bridging(edit self) -> edit Bridging fails Refusal {
 }
 
 fn keep(between: Bridging, number: Int, name: Name) -> Text {
-  bridge = notebook.change(book => {
-    chosen = between.choose(book, number)
-    book.add_phrase(name, chosen)
-    chosen
+  notebook.change(book => {
+    bridge = between.choose(book, number)
+    book.add_phrase(name, bridge)
+    show(name, bridge)
   })
-
-  show(name, bridge)
 }

@@ -1,12 +1,18 @@
 // Handles one connection: it reads each line, and sends the reply.
 import error
 import net
+import tasks
 import server/listener
 import ./dialogue { Mode }
 import ./protocol
 import ./refusal { Refusal }
 
 const max_line_size = 8_192
+
+const may_be_unsaved =
+  "ERR storage: that may not have been saved, so look before you enter it again"
+
+const memory_is_full = "ERR storage: there isn't enough memory for that, so erase some phrases"
 
 pub const options: listener.Options = listener.Options {
   idle_timeout: 4h,  // She may rehearse for a long while between two lines.
@@ -24,7 +30,7 @@ pub fn handle_connection(edit connection: listener.Connection) {
     if line.is_blank() { continue }
 
     reply = answer(edit mode, line, is_first_line)
-    connection.send("{reply.text}\n")
+    connection.send(reply.text.value)
     if reply.is_last { return }
     is_first_line = false
   }
@@ -46,19 +52,22 @@ fn next_line(edit connection: listener.Connection) -> Text {
   line.utf8_lossy()
 }
 
-data Reply { text: Text, is_last: Bool = false }
+// The text is frozen, so that the connection's own task needs no room for a copy of a long listing.
+type Reply { text: Frozen<Text>, is_last: Bool }
+
+fn Reply.new(text: Str, is_last: Bool = false) -> Reply {
+  Reply { text: Frozen.of("{text}\n"), is_last }
+}
 
 fn answer(edit mode: Mode, line: Str, is_first_line: Bool) -> Reply {
   spec word = protocol.first_word(line)
 
   // If a line can't be read or is refused, her next ones can't act on what it was to replace.
-  claim if dialogue.respond never returned _ and word == "record" { mode is not :recording(_) }
-  claim if dialogue.respond never returned _ and word is "rhythm" | "bridge" {
-    not mode.has_offers()
-  }
+  claim if carry_out never returned _ and word == "record" { mode is not :recording(_) }
+  claim if carry_out never returned _ and word is "rhythm" | "bridge" { not mode.has_offers() }
 
   // She loses nothing else by it.
-  claim if dialogue.respond never returned _ {
+  claim if carry_out never returned _ {
     match old mode {
       :recording(_) if word == "record" => mode is :browsing
       :bridging(_) if word == "bridge" => mode is :browsing
@@ -73,26 +82,34 @@ fn answer(edit mode: Mode, line: Str, is_first_line: Bool) -> Reply {
     match e {
       // A client that opens with something else may be speaking another protocol, so its later
       // lines mustn't run. After that, an unknown word is only a typing slip.
-      Refusal(refusal) => Reply {
-        text: "ERR {refusal.explain()}",
-        is_last: is_first_line and refusal is :unknown_command,
-      }
+      Refusal(refusal) =>
+        Reply("ERR {refusal.explain()}", is_last: is_first_line and refusal is :unknown_command)
       error.Error(failure) => {
         Log.line("couldn't save a change: {failure}")
-        Reply {
-          text: "ERR storage: that may not have been saved, so look before you enter it again",
-        }
+        Reply(may_be_unsaved)
+      }
+      tasks.StopReport(stop) => {
+        if stop.reason is not :memory { fail listener.EndReason.stopped(stop.reason) }
+        Reply(if stop.had_side_effect { may_be_unsaved } else { memory_is_full })
       }
     }
   }
 }
 
+// A task that runs out of memory is stopped. Each line has its own, so the connection outlives it.
 fn carry_out(edit mode: Mode, line: Str) -> Reply {
   claim if fails { mode == old mode }
-  claim succeeds == (dialogue.respond returned _)
+  claim if succeeds { dialogue.respond returned _ }
 
-  command = protocol.parse(line)
-  Reply { text: dialogue.respond(edit mode, command), is_last: command is :quit }
+  (next_mode, reply) = tasks.isolated(() => {
+    var draft = copy mode
+    command = protocol.parse(line)
+    text = dialogue.respond(edit draft, command)
+    (draft, Reply(text, is_last: command is :quit))
+  })
+
+  mode = next_mode
+  reply
 }
 
 // The listener calls this whenever a connection ends, unless handle_connection returned normally.

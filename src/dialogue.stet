@@ -64,7 +64,11 @@ pub fn respond(edit mode: Mode, command: Command) -> Text {
     :replace(span, cues) => replace_moves(mode.phrase_being_recorded(), span, cues)
     :done => finish(edit mode)
     :list_phrases => {
-      lines = database.state().all_phrases().map(row => sheet.summary(row.key(), row.value()))
+      // With memory full there may be no room to copy a phrase, and she needs this list to erase
+      // by.
+      lines = database.state()
+        .all_phrases()
+        .map(row => row.read(phrase => sheet.summary(row.key(), phrase)))
       ok(lines.size.with_noun("phrase", "phrases"), lines)
     }
     :show(name) => show(name, database.state().phrase(name))

@@ -262,12 +262,12 @@ def every_command_as_memory_fills(client, sounds, moves):
         client.fits(f"define after-{name} any -> same{wide}")
         if client.fits(f"record new-{name} R"):
             beats[f"new-{name}"] = moves if client.fits("add large-0") else 0
-    client.say("phrases")  # She has to be able to see what she could erase.
     return fillers, beats
 
 
 def erasing_makes_room(client, fillers, beats):
     """What's left is just what got OK."""
+    client.say("phrases")  # She has to be able to see what she could erase.
     for name in reversed(fillers):
         client.say(f"erase {name}")
     rows = [line.split() for line in client.say("phrases")[:-1]]
@@ -364,16 +364,18 @@ for limit, fewest_copies in [("64M", 22), ("100M", 38)]:
 
 for limit, sounds, moves, restarts in [
     ("64M", 1, 4900, False),
+    ("64M", 1, 4900, True),
     ("64M", 32, 150, True),
     ("100M", 2, 2450, True),
 ]:
-    with running_server(f"brim-{sounds}", STET_MEMORY=limit):
+    data = f"brim-{sounds}-{restarts}"
+    with running_server(data, STET_MEMORY=limit):
         filler = Client()
         written = every_command_as_memory_fills(filler, sounds, moves)
         if not restarts:
             erasing_makes_room(filler, *written)
     if restarts:
-        with running_server(f"brim-{sounds}", STET_MEMORY=limit):
+        with running_server(data, STET_MEMORY=limit):
             erasing_makes_room(Client(), *written)
 
 with running_server("crowded", STET_MEMORY="160M"):

@@ -817,6 +817,32 @@ test "whatever the error, a refused line ends just what it was to replace, on it
   })
 }
 
+// ## Moves whose steps have changed
+
+test "a move that's taken out or back is marked if its step has other timing now" {
+  with_server(() => {
+    record_chorus_then_verse()
+    say_all([
+      "rest 1",
+      "define shuffle free -> same brush:1/3 spank:1/3",
+      "define step any -> standing tap:1/2",
+      "record verse",
+    ])
+    expect say("cut 1:1 to 1:2") == """
+        took out R shuffle:1/2 (old) L hop
+        1:1   R step  step@1  on R
+        1:1&  rest 1          on R
+      OK verse: on R at count 2&, 2 1/2 beats left in bar 1
+      """
+    expect say("show chorus").starts_with("  1:1  R shuffle  brush@1 spank@1&  on L\n")
+
+    say_all(["record chorus", "define step any -> standing rest:1/4 step:1/2"])
+    expect say("undo").starts_with("  took back R step:1/2 (old)\n")
+    say_all(["forget shuffle"])
+    expect say("undo").starts_with("  took back R shuffle\n")
+  })
+}
+
 // ## Every kind of edit, when things fail
 
 fn whole_notebook(on: Str) -> Text {

@@ -843,6 +843,50 @@ test "a move that's taken out or back is marked if its step has other timing now
   })
 }
 
+// Returns the opening silence and the own lengths, and a definition of x that has them.
+fn random_definition(edit rng: random.Rng) -> ((Text, List<Text>), Text) {
+  silence = pick(edit rng, ["", "", "rest:1/4"])
+  lengths = List.filled_by(1 + rng.below(2), _ => pick(edit rng, ["1/4", "1/2"]))
+  sounds = lengths.map(length => "{pick(edit rng, ["heel", "toe"])}:{length}").join(" ")
+  needs = pick(edit rng, ["any", "free"])
+  range = pick(edit rng, ["", "range 1/4 to 1/2", "range 1/8 to 1"])
+  ((silence, lengths), "define x {needs} -> same {silence} {sounds} {range}")
+}
+
+// The counts of a move's sounds and the one that it ends on, from the reply to entering it.
+fn counts_in(reply: Str) -> List<Text> {
+  reply.words().filter_map(word => word.cut('@').1.map(count => copy count))
+    + [copy reply.lines()[1]]
+}
+
+test "an unmarked move is entered again with the same timing, or else refused" (seed: u64) {
+  var rng = random.new(seed)
+  with_server(
+    () => for i in 0..20 {
+      (timing, definition) = random_definition(edit rng)
+      say_all([definition, "record take-{i} L"])
+      entered = say("R x{pick(edit rng, ["", "", ":1/4", ":1/2", ":1/2,1/4"])}")
+      if entered.starts_with("ERR range:") { continue }
+
+      (new_timing, redefinition) = random_definition(edit rng)
+      is_forgotten = rng.below(8) == 0
+      say_all([if is_forgotten { "forget x" } else { redefinition }])
+      taken = say(pick(edit rng, ["undo", "cut 1:1"]))
+      move = taken.lines()[0].trim_prefix("  took back ").trim_prefix("  took out ")
+      expect move.ends_with(" (old)") == (not is_forgotten and new_timing != timing)
+      if move.ends_with(" (old)") { say_all([definition]) }
+
+      // A marked move has its lengths, so it comes back once its step is as it was.
+      again = say(move.trim_suffix(" (old)"))
+      if again.starts_with("ERR") {
+        expect not move.ends_with(" (old)")
+      } else {
+        expect counts_in(again) == counts_in(entered)
+      }
+    }
+  )
+}
+
 // ## Every kind of edit, when things fail
 
 fn whole_notebook(on: Str) -> Text {

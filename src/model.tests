@@ -371,10 +371,11 @@ pub fn Model.reply(self, line: Str, on: Str, next: Model) -> List<Text> {
       details: List<Text> = match command {
         "record" => []
         "add" => notes(words[1], @phrase(words[1]), @phrase(name).sequel())
-        "undo" => ["took back {written(@phrase(name).moves[phrase.moves.size])}"]
+        "undo" => ["took back {@written_as_taken(@phrase(name).moves[phrase.moves.size])}"]
         "cut" | "replace" => {
           (first, last) = @phrase(name).named_by(words)
-          taken = @phrase(name).moves[first..last + 1].map(written).join(" ")
+          taken =
+            @phrase(name).moves[first..last + 1].map(move => @written_as_taken(move)).join(" ")
           ["took out {taken}"] + phrase.rows()[first..]
         }
         else => copy phrase.rows()[@move_count(name)..]
@@ -397,11 +398,30 @@ pub fn Model.shown(self, name: Str) -> List<Text> {
 fn written(move: Move) -> Text {
   match move {
     :dance(foot, name, pattern, lengths) if lengths == pattern.own_lengths() => "{foot} {name}"
-    :dance(foot, name, _, lengths) if lengths.min() == lengths.max() =>
-      "{foot} {name}:{fraction(lengths[0])}"
-    :dance(foot, name, _, lengths) => "{foot} {name}:{lengths.map(fraction).join(",")}"
+    :dance(foot, name, _, lengths) => "{foot} {name}:{written_lengths(lengths)}"
     :rest(beats) => "rest {beats}"
   }
+}
+
+fn written_lengths(lengths: [Int]) -> Text {
+  if lengths.min() == lengths.max() {
+    fraction(lengths[0])
+  } else {
+    lengths.map(fraction).join(",")
+  }
+}
+
+// A step's number of sounds, their own lengths and its opening silence.
+fn Pattern.timing(self) -> (Int, List<Int>, Int) { (@sounds.size, @own_lengths(), @sounds[0].1) }
+
+fn Model.written_as_taken(self, move: Move) -> Text {
+  if move is :dance(foot, name, pattern, lengths)
+      and @steps.get(name) is some(now)
+      and now.timing() != pattern.timing() {
+    return "{foot} {name}:{written_lengths(lengths)} (old)"
+  }
+
+  written(move)
 }
 
 fn Phrase.rows(self) -> List<Text> {

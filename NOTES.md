@@ -25,6 +25,8 @@
     record it again. After a refused `rhythm` or `bridge`, I can't keep an earlier offer. Any other
     refused line leaves my mode and offers alone, and none touches another connection's.
 12. When the notebook fills memory, each line still gets its reply, and erasing phrases makes room.
+13. Entering an unmarked move from `took out` or `took back` gives the same timing as before, or is
+    refused.
 
 ## Other rules
 - A step has at least one sound. A silent shift of weight is written as part of the step that
@@ -40,7 +42,9 @@
 - A move is written with no lengths if they were its step's own when it was entered, else with one
   if they're all equal, else with each. `add`, `mirror` and `keep` carry its lengths.
 - A phrase keeps each step as it was when she entered it, even if the step is redefined with a
-  narrower range. Nothing marks it as differing from the step that has that name now.
+  narrower range. No listing marks it as differing from the step that has that name now.
+- `(old)` compares the step's own timing now with its own timing then. So `R shuffle:1/3` is marked
+  even if 1/3 is now the step's own length, and isn't once the step is defined as it was again.
 - Standing on both feet, neither foot is free, and neither has all her weight.
 - A line with several moves is kept whole or not at all, and so is an `add`.
 - `add` copies a phrase's moves, so later changes to that phrase don't follow, and `undo` takes them

@@ -127,6 +127,12 @@ fit your stance.
 
 `undo` still takes back the phrase's last move, and doesn't reverse a cut or a replacement.
 
+A step's timing is its number of sounds, their own lengths and its opening silence. If you've changed
+that since you entered a move, `took out` and `took back` give the move's lengths and then `(old)`,
+as in `took out R shuffle:1/2 (old) L hop`. A move with no mark has the same timing if you enter it
+again, or else it's refused. A change of range, footwork or sound names marks nothing, and nor does
+forgetting the step.
+
 ## When a line is refused
 A refused line changes nothing in the notebook. So that the rest of a paste can't land in the wrong
 place, three commands end something when they get any `ERR`:
@@ -233,6 +239,8 @@ can't rule out an overflow or a bad index, it checks for one, and never carries 
   checked before its stances, and how a move's lengths are written.
 - That a notebook from before ranges opens whole and gives the same offers. test/run.py opens one
   that the older program wrote.
+- That `(old)` marks just the moves whose steps have other timing, and that any other move has the
+  same timing when you enter it again, or is refused.
 - That entering moves, `add` and `undo` change only the phrase that you're recording.
 - That a position is refused just when it's badly written, outside the bar, before FIRST or at no
   move, and that a replacement is refused if the finished phrase is over a limit.

@@ -537,8 +537,8 @@ test "a phrase keeps its lengths through a narrower range, a power failure and a
 
     _ = say("record c L\nadd a", on: "later")
     expect say("show c", on: "later").replace("OK c", "OK a") == original
-    expect say("undo", on: "later").starts_with("  took back L step\n")
-    expect say("undo", on: "later").starts_with("  took back L shuffle:1/4\n")
+    expect say("undo", on: "later").starts_with("  took back L step:1/2 (old)\n")
+    expect say("undo", on: "later").starts_with("  took back L shuffle:1/4 (old)\n")
   })
 }
 

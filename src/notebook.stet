@@ -115,6 +115,11 @@ pub fn Notebook.step(self, name: Name) -> Step {
   @steps.get(name) else fail Refusal.no_such_step(name)
 }
 
+// Whether the step that has this one's name now has other timing. A forgotten step has none.
+pub fn Notebook.has_retimed(self, step: Step) -> Bool {
+  @steps.read(step.name, now => now.rhythm != step.rhythm) else false
+}
+
 // ## Phrases
 
 pub fn Notebook.phrase(self, name: Name) -> Phrase {

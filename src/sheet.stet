@@ -4,7 +4,7 @@ import ./beats
 import ./names { Name }
 import ./phrases { Entry, Move, Phrase, sounds_of }
 import ./steps { Step, TimedStep }
-import ./weight { Footwork, Load }
+import ./weight { Foot, Footwork, Load }
 
 const max_column_width = 80
 
@@ -37,17 +37,17 @@ fn footwork_text(footwork: Footwork) -> Text {
 
 pub fn move_text(move: Move) -> Text {
   match move {
-    :dance(foot, timed) => "{foot.letter} {timed.step.name}{lengths_text(timed)}"
+    :dance(foot, timed) if timed.rhythm() == timed.step.rhythm => "{foot.letter} {timed.step.name}"
+    :dance(foot, timed) => dance_with_lengths(foot, timed)
     :rest(length) => "rest {beats.fraction(length)}"
   }
 }
 
-// Writes as few lengths as give this timing.
-fn lengths_text(timed: TimedStep) -> Text {
-  if timed.rhythm() == timed.step.rhythm { return "" }
+// Writes one length if they're all equal, and otherwise each.
+pub fn dance_with_lengths(foot: Foot, timed: TimedStep) -> Text {
   lengths = timed.rhythm().lengths()
-  if lengths.all(length => length == lengths[0]) { return ":{beats.fraction(lengths[0])}" }
-  ":{lengths.map(beats.fraction).join(",")}"
+  written = if lengths.all(length => length == lengths[0]) { lengths[..1] } else { lengths[..] }
+  "{foot.letter} {timed.step.name}:{written.map(beats.fraction).join(",")}"
 }
 
 // Writes a phrase's moves as she would enter them.

@@ -199,6 +199,11 @@ def longest_listings():
     taken_out, _ = client.say(f"cut 1:60 to {reply[-2].split()[0]}")
     assert len(taken_out.split()) == 2 + 2 * 4937
 
+    client.say("record wide")
+    client.say(f"define {0:040} any -> same {SOUND}:1")
+    taken_out, _ = client.say(f"cut 1:60 to {client.say('show wide')[-2].split()[0]}")
+    assert taken_out.count(f"R {0:040}:30/31 (old)") == 4936
+
 
 def copies_until_full(client, name):
     copies = []

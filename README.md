@@ -96,7 +96,7 @@ Give a step a range, and each of its sounds may last any length in it. Bridges u
     OK offers 1 to 3 of 3, filling 1 beat
 
 A notebook from before there were ranges opens as it was. The older program may not open it again
-after that, so copy the data folder first if you might go back.
+after that, so [make a backup](#backups) first if you might go back.
 
 ## Changing the middle of a phrase
 While you're recording, name a move by the position that `show` lists, or several as
@@ -171,6 +171,22 @@ to 5,000 sounds and rests, and each lasts up to 5,000 beats. A line has up to 8,
 The notebook is held in memory, where the largest phrase takes about 2 MB. When memory is full, a
 line that doesn't fit gets `ERR storage`, and the connection stays open. That may be a line that
 only lists or shortens a long phrase. Erase some phrases to make room.
+
+## Backups
+**Stop the server first,** both to make a backup and to put one back. A copy that's made while it
+runs may not open. If you swap the folder while it runs, a line can get `OK` and still be lost.
+
+To make a backup:
+1. Stop the server with Ctrl-C or `kill`, and wait until it has exited.
+2. Copy the whole data folder to a name that isn't in use: `cp -a data backup-2027-01-09`.
+3. Start the server again.
+
+To put one back:
+1. Stop the server with Ctrl-C or `kill`, and wait until it has exited.
+2. Move the data folder aside, to a name that isn't in use: `mv data data-before-restore`. It has
+   whatever you've entered since the backup.
+3. Copy the backup into its place: `cp -a backup-2027-01-09 data`.
+4. Start the server again, and check the notebook with `phrases`.
 
 ## What's proved
 These rules share one gap. It's only tested that your line is read correctly, that the phrases and
@@ -251,6 +267,7 @@ can't rule out an overflow or a bad index, it checks for one, and never carries 
 - That an accepted line survives a crash, a power loss or a failing write, and that several
   connections can work at once. There's just one copy, so back up the data folder: if a file in it
   is cut short after a crash, the server starts without the lines that were cut.
+- That the steps for making a backup and putting it back work.
 - The largest sizes, which test/run.py tries on the built server.
 - That each line gets its reply when memory is full, and that erasing makes room. test/run.py fills
   memory at limits from 64 MB to 160 MB.

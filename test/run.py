@@ -303,6 +303,25 @@ def several_clients_fill_memory():
     assert listed == sorted([*clients, *copies])
 
 
+def a_backup_is_made_and_put_back():
+    """These are README.md's steps."""
+
+    def session(lines):
+        with running_server("live") as server:
+            replies = Client().paste(lines)
+            server.terminate()
+            assert server.wait(20) == 0
+        return replies
+
+    session(["record verse L", "rest 1"])
+    subprocess.run(["cp", "-a", "live", "backup"], check=True)
+    assert session(["erase verse"]) == ["OK erased verse\n"]
+    os.rename("live", "aside")
+    subprocess.run(["cp", "-a", "backup", "live"], check=True)
+    session(["record verse", "rest 2"])
+    assert session(["show verse"])[0].startswith("OK verse: 3 beats")
+
+
 def the_old_notebook_is_whole():
     """These are the replies of the program that wrote it."""
     client = Client()
@@ -385,6 +404,8 @@ for limit, sounds, moves, restarts in [
 
 with running_server("crowded", STET_MEMORY="160M"):
     several_clients_fill_memory()
+
+a_backup_is_made_and_put_back()
 
 # The last version without ranges wrote this, from README.md's session up to its `mirror`.
 with tarfile.open(os.path.join(os.path.dirname(__file__), "before-ranges.tar.gz")) as archive:

@@ -1,9 +1,7 @@
 # Notes
 
 ## Open questions
-- **What if a `cut` or a `replace` leaves a later move on the wrong foot?** The ticket doesn't say.
-  Rules 1 and 9 leave only one answer, so the line gets `ERR stance` and changes nothing. A change
-  of feet that spans several moves has to be made in one `replace FIRST to LAST`.
+None.
 
 ## Rules that always hold
 1. Every step in a phrase begins from the stance that the one before it leaves. I'm never asked to
@@ -50,6 +48,9 @@
 - `add` copies a phrase's moves, so later changes to that phrase don't follow, and `undo` takes them
   back one at a time. It's refused unless she's in the stance that the phrase was recorded from. If
   the meter or the count differs, she's only told.
+- A `cut` or a `replace` that leaves a later move on the wrong foot gets `ERR stance`, names that
+  move's position, and changes nothing. So a change of feet that spans several moves has to be made
+  in one `replace FIRST to LAST`.
 - After a `cut` or a `replace`, a phrase begins from the same stance, even if its first move has
   gone. It may end on another stance or count than it did.
 - A move's position is where it begins, which for a step with an opening silence is before its first

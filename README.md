@@ -134,8 +134,9 @@ again, or else it's refused. A change of range, footwork or sound names marks no
 forgetting the step.
 
 ## When a line is refused
-A refused line changes nothing in the notebook. So that the rest of a paste can't land in the wrong
-place, three commands end something when they get any `ERR`:
+A refused line changes nothing in the notebook, unless its `ERR storage` tells you to look first. So
+that the rest of a paste can't land in the wrong place, three commands end something when they get
+any `ERR`:
 
 - **`record`** ends the recording that you're in. If you're bridging, that carries on.
 - **`rhythm`** drops your offers, and leaves you bridging the same phrases.

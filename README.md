@@ -127,11 +127,11 @@ fit your stance.
 
 `undo` still takes back the phrase's last move, and doesn't reverse a cut or a replacement.
 
-A step's timing is its number of sounds, their own lengths and its opening silence. If you've changed
-that since you entered a move, `took out` and `took back` give the move's lengths and then `(old)`,
-as in `took out R shuffle:1/2 (old) L hop`. A move with no mark has the same timing if you enter it
-again, or else it's refused. A change of range, footwork or sound names marks nothing, and nor does
-forgetting the step.
+A step's timing is its number of sounds, their own lengths and its opening silence. If you've
+changed that since you entered a move, `took out` and `took back` give the move's lengths and then
+`(old)`, as in `took out R shuffle:1/2 (old) L hop`. A move with no mark has the same timing if you
+enter it again, or else it's refused. A change of range, footwork or sound names marks nothing, and
+nor does forgetting the step.
 
 ## When a line is refused
 A refused line changes nothing in the notebook, unless its `ERR storage` tells you to look first. So
@@ -170,8 +170,8 @@ spaces, and then `OK …`, or else it's one line of `ERR code: reason`. Capitals
 There's room for 1,000 steps and 10,000 phrases. A step or a rhythm has up to 64 sounds, a phrase up
 to 5,000 sounds and rests, and each lasts up to 5,000 beats. A line has up to 8,192 bytes.
 The notebook is held in memory, where the largest phrase takes about 2 MB. When memory is full, a
-line that doesn't fit gets `ERR storage`, and the connection stays open. That may be a line that
-only lists or shortens a long phrase. Erase some phrases to make room.
+line that doesn't fit gets `ERR storage`, and the connection stays open. Even a long listing, a
+search or a `cut` may not fit. Erase some phrases to make room.
 
 ## Backups
 **Stop the server first,** both to make a backup and to put one back. A copy that's made while it

@@ -64,8 +64,7 @@ pub fn respond(edit mode: Mode, command: Command) -> Text {
     :replace(span, cues) => replace_moves(mode.phrase_being_recorded(), span, cues)
     :done => finish(edit mode)
     :list_phrases => {
-      // With memory full there may be no room to copy a phrase, and she needs this list to erase
-      // by.
+      // She needs this list when memory is full, so it reads each phrase without copying it.
       lines = database.state()
         .all_phrases()
         .map(row => row.read(phrase => sheet.summary(row.key(), phrase)))

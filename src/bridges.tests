@@ -1,5 +1,5 @@
 import random
-import ./fixtures
+import ./fixtures { pick }
 import ./protocol
 import ./sheet
 
@@ -158,8 +158,6 @@ fn compare_searches(gap: Gap, vocabulary: [Step], parts: Int) -> List<Text> {
 
   expected
 }
-
-fn pick(edit rng: random.Rng, choices: [Str]) -> Text { choices[rng.below(choices.size)] }
 
 fn random_step(edit rng: random.Rng, name: Int) -> Step {
   needs = pick(edit rng, ["free", "standing", "both", "free,both", "any"])

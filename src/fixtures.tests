@@ -1,4 +1,5 @@
-// Steps and phrases that several modules' tests share.
+// Steps, phrases and other helpers that several modules' tests share.
+import random
 import ./bars { Count, Span }
 import ./phrases { Phrase }
 import ./protocol
@@ -19,3 +20,5 @@ pub fn standing_on(stance: Stance) -> Phrase { Phrase(Count { meter: 4, offset: 
 pub fn span(first: Str, last: Str) -> Span {
   Span { first: bars.parse_position(first), last: bars.parse_position(last) }
 }
+
+pub fn pick(edit rng: random.Rng, choices: [Text]) -> Text { choices[rng.below(choices.size)] }

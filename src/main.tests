@@ -4,22 +4,13 @@ import tasks
 import server/scenarios {
   checkpoint, power_loss, send_sigterm, set_disk_fault, start, wait, write_bytes,
 }
-import ./model { Model }
+import ./fixtures { pick }
+import ./scenes/client { expect_refused, greeting, say, say_all }
 
 with scenarios
 
-const greeting = "OK Tap Phrase Notebook. Type help for the commands.\n"
-
-fn with_server(scenario: fn()) { scenarios.run(main, settings: ["--port", "8090"], scenario) }
-
-// Sends a line on the named connection, which stays open, and returns the reply.
-fn say(line: Str, on: Str = "studio") -> Text {
-  write_bytes(on, "{line}\n", 10s).bytes().utf8_lossy().trim_prefix(greeting).trim_end()
-}
-
-fn say_all(lines: [Str]) {
-  for line in lines { expect say(line).lines().last()?.starts_with("OK ") == true }
-}
+// Runs a scene against the real main, which begins with an empty notebook.
+pub fn with_server(scenario: fn()) { scenarios.run(main, settings: ["--port", "8090"], scenario) }
 
 fn define_basics() {
   say_all([
@@ -623,10 +614,6 @@ fn record_six_moves() {
   ])
 }
 
-fn expect_refused(code: Str, lines: [Str]) {
-  for line in lines { expect say(line).starts_with("ERR {code}:") }
-}
-
 test "she cuts and replaces moves, and the others and a mirror of them stay as they were" {
   with_server(() => {
     expect_refused("mode", ["cut 1:1"])
@@ -923,165 +910,4 @@ test "an edit that can't be saved leaves the notebook as it was, and works when 
     start([])
     expect edited != original and whole_notebook("later") == edited
   })
-}
-
-// ## The whole dialogue, against a plain model
-
-// There are few names, so that lines often meet on the same phrase or step.
-const phrase_names: List<Text> = ["a", "b", "link"]
-
-fn pick(edit rng: random.Rng, choices: [Text]) -> Text { choices[rng.below(choices.size)] }
-
-fn random_move(edit rng: random.Rng) -> Text {
-  move = pick(edit rng, ["L x", "R x", "L y", "R y", "L z", "R z", "rest 1/4", "rest 5/3"])
-  if move.starts_with("rest") or rng.below(3) > 0 { return move }
-  "{move}:{pick(edit rng, ["1/4", "1/3", "1/2", "1", "1/3,1/2", "1/2,1/4", "1/3,1/3"])}"
-}
-
-fn random_moves(edit rng: random.Rng) -> Text {
-  List.filled_by(1 + rng.below(3), _ => random_move(edit rng)).join(" ")
-}
-
-// Returns a cut or a replacement, which mostly names some of these positions.
-fn random_change(edit rng: random.Rng, listed: [Text]) -> Text {
-  others: List<Text> = ["1:1", "1:1+30/60", "1:2+30/60", "1:3", "1:5", "2:1", "2:1e"]
-  positions = List.filled_by(1 + rng.below(2), _ => if listed.is_empty() or rng.below(5) == 0 {
-    pick(edit rng, others)
-  } else {
-    pick(edit rng, listed)
-  })
-
-  span = positions.join(" to ")
-  if rng.below(2) == 0 { "cut {span}" } else { "replace {span} with {random_moves(edit rng)}" }
-}
-
-// Returns a few lines that she might enter one after another.
-fn random_lines(edit rng: random.Rng, plain: Model) -> List<Text> {
-  phrase = pick(edit rng, phrase_names)
-  other = pick(edit rng, phrase_names)
-  step = pick(edit rng, ["x", "y", "z"])
-  definition = "define {step} {model.patterns[rng.below(model.patterns.size)].text}"
-  stance = pick(edit rng, ["L", "R", "both"])
-  rhythm = pick(edit rng, ["rest:1/4 1", "1/2 1/2", "1/3 1/3 2", "rest:1/5 1/4 1/4 1/4 1"])
-    + pick(edit rng, ["", "", "", " without {step}", " without x z"])
-  match rng.below(35) {
-    0..=2 => [definition]
-    3 => ["forget {step}"]
-    4..=5 => ["erase {phrase}"]
-    6..=8 => [
-      "record {phrase} {stance} in {2 + rng.below(4)} from {pick(edit rng, ["1", "2&", "3"])}",
-      random_move(edit rng),
-    ]
-    9..=10 => ["record {phrase}", random_move(edit rng)]
-    11..=12 => [random_moves(edit rng)]
-    13..=15 => ["add {phrase}"]
-    16 => ["undo"]
-    17 => ["mirror {phrase} as {other}"]
-    18 => ["done"]
-    19..=22 => {
-      meanwhile: List<Text> = if rng.below(2) == 0 {
-        [definition]
-      } else {
-        random_lines(edit rng, plain)
-      }
-
-      ["bridge {phrase} to {other}", "rhythm {rhythm}"]
-        + meanwhile
-        + ["erase link", "keep 1 as {pick(edit rng, ["link", "link", phrase])}"]
-    }
-    23 => ["rhythm {rhythm}"]
-    24 => ["rest 1/37", "oops", "rhythm 1/37"]
-    25 => [random_change(edit rng, plain.positions(phrase))]
-    26..=30 => ["record {phrase}"]
-      + List.filled_by(4, _ => random_move(edit rng))
-      + [random_change(edit rng, plain.positions(phrase))]
-    31..=32 => [
-      pick(edit rng, ["record", "bridge", "rhythm", "recrod", "records", "brigde", "rythm"])
-        + pick(edit rng, ["", " ?"]),
-      pick(edit rng, ["rest 1/4", "keep 1 as {phrase}", "rhythm {rhythm}"]),
-    ]
-    else => ["keep 1 as {phrase}"]
-  }
-}
-
-fn single_spaced(reply: Str) -> List<Text> {
-  reply.lines().map(line => line.words().list().join(" "))
-}
-
-// Says a line to both, and returns "ok" or the code that they both refused it with.
-fn say_to_both(edit plain: Model, line: Str, on: Str) -> Text {
-  reply = say(line, on)
-  next = plain.after(line, on, reply) catch refused {
-    expect reply.starts_with("ERR {refused.code}:")
-    plain.refuse(line, on)
-    return refused.code
-  }
-
-  var lines = single_spaced(reply)
-  expect lines.last()?.starts_with("OK ") == true
-  if line.starts_with("rhythm") { lines.retain(detail => detail.starts_with("note:")) }
-  expect lines == plain.reply(line, on, next)
-  plain = next
-  "ok"
-}
-
-fn expect_same_notebook(plain: Model, on: Str) {
-  expect single_spaced(say("steps", on)) == plain.definitions()
-  for name in phrase_names {
-    expect single_spaced(say("show {name}", on)) == plain.shown(name)
-  }
-}
-
-// Two connections take turns at random, and the power sometimes fails. Returns each command that
-// was tried, with how it ended.
-fn compare_with_model(seed: u64, turns: Int) -> Set<Text> {
-  var rng = random.new(seed), plain = Model(), outcomes = Set<Text>(), restarts = 0
-  with_server(
-    () => for _ in 0..turns {
-      if rng.below(60) == 0 {
-        power_loss()
-        start([])
-        plain.restart()
-        restarts += 1
-      }
-
-      on = "{pick(edit rng, ["studio", "upstairs"])}-{restarts}"
-
-      // Adding a phrase to itself doubles it, and the model has no limits.
-      erasures =
-        phrase_names.filter(name => plain.move_count(name) > 40).map(name => "erase {name}")
-      for line in erasures + random_lines(edit rng, plain) {
-        outcomes.add("{line.cut(' ').0} {say_to_both(edit plain, line, on)}")
-        expect_same_notebook(plain, "reader-{restarts}")
-      }
-    }
-  )
-
-  outcomes
-}
-
-test "the server agrees with a plain notebook after every line" (seed: u64) {
-  _ = compare_with_model(seed, 60)
-}
-
-test "they still agree after a long session, in which each command is accepted and refused" {
-  outcomes = compare_with_model(1, 1_500)
-  for (command, endings) in [
-    ("forget", "ok missing"),
-    ("record", "ok missing taken syntax"),
-    ("R", "ok missing range stance mode"),
-    ("add", "ok missing stance mode"),
-    ("rest", "ok inexact"),
-    ("oops", "unknown"),
-    ("undo", "ok empty mode"),
-    ("cut", "ok missing syntax stance mode"),
-    ("replace", "ok missing syntax range stance mode"),
-    ("mirror", "ok missing taken"),
-    ("erase", "ok missing"),
-    ("bridge", "ok missing syntax"),
-    ("rhythm", "ok missing syntax mode"),
-    ("keep", "ok missing taken stale mode"),
-  ] {
-    for ending in endings.words() { expect outcomes.has("{command} {ending}") }
-  }
 }

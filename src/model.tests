@@ -1,5 +1,6 @@
-// A plain notebook, written from README.md and NOTES.md, for main.tests to compare the server with.
-// It shares no code with the server. Time is in sixtieths of a beat, and stances are L, R or both.
+// A plain notebook, written from README.md and NOTES.md, for comparison.tests to compare the server
+// with. It shares no code with the server. Time is in sixtieths of a beat, and stances are L, R or
+// both.
 
 // `right_foot` is where it leaves her from L, from R and from both, with - where it can't be
 // danced.

@@ -6,19 +6,12 @@ import server/scenarios {
 }
 import ./fixtures { pick }
 import ./scenes/client { expect_refused, greeting, say, say_all }
+import ./scenes/setups
 
 with scenarios
 
 // Runs a scene against the real main, which begins with an empty notebook.
 pub fn with_server(scenario: fn()) { scenarios.run(main, settings: ["--port", "8090"], scenario) }
-
-fn define_basics() {
-  say_all([
-    "define shuffle free -> same brush:1/3 spank:1/3",
-    "define step free,both -> standing step:1/3",
-    "define hop standing -> same hop:1/3",
-  ])
-}
 
 // ## Steps and connections
 
@@ -46,7 +39,7 @@ test "a stranger's first line closes the connection, and a later typing slip doe
   with_server(() => {
     expect write_bytes("stranger", "EHLO a\ndefine hop any -> same hop:1\n", 1s).is_closed()
     expect say("define hop standing -> same hop:1") == "OK defined hop"
-    expect say("defnie").starts_with("ERR unknown:")
+    expect_refused("unknown", ["defnie"])
 
     reply = write_bytes("studio", "\r\nquit\r\n", 1s)
     expect reply.bytes() == "OK goodbye\n" and reply.is_closed()
@@ -112,7 +105,7 @@ test "a shutdown doesn't wait for an idle client" {
 
 test "moves are counted against the bar as they're entered" {
   with_server(() => {
-    define_basics()
+    setups.define_triplet_steps()
     expect say("record waltz L in 3 from 3trip")
       == "OK waltz: on L at count 3trip, 2/3 beat left in bar 1"
     expect say("R shuffle") == """
@@ -121,7 +114,7 @@ test "moves are counted against the bar as they're entered" {
       """
     expect say("R step rest 1/6").ends_with("on R at count 1&, 2 1/2 beats left in bar 2")
     expect say("done") == "OK waltz: 1 1/6 beats in 3, from 1:3trip on L to 2:1& on R"
-    expect say("L step").starts_with("ERR mode:")
+    expect_refused("mode", ["L step"])
     expect say("show waltz") == """
         1:3trip  R shuffle  brush@3trip spank@3let  on L
         2:1      R step     step@1                  on R
@@ -148,7 +141,7 @@ test "a step's sounds are counted after its silences, and on across a bar line" 
 
 test "one long step doesn't stretch the lines of all the other moves" {
   with_server(() => {
-    define_basics()
+    setups.define_triplet_steps()
     say_all(["define roll free -> same{" nerve:1".repeat(32)}", "record a L"])
     expect say("R shuffle rest 1/3 R roll L hop") == """
         1:1     R shuffle  brush@1 spank@1trip  on L
@@ -162,7 +155,7 @@ test "one long step doesn't stretch the lines of all the other moves" {
 
 test "a step on the foot that she's standing on is caught, and none of its line is kept" {
   with_server(() => {
-    define_basics()
+    setups.define_triplet_steps()
     say_all(["record a L"])
     expect say("R step R shuffle")
       == "ERR stance: R shuffle needs your right foot free, but you'd be standing on R"
@@ -175,24 +168,24 @@ test "a step on the foot that she's standing on is caught, and none of its line 
 
 test "a recording can be taken up again after a power failure, and undone" {
   with_server(() => {
-    define_basics()
+    setups.define_triplet_steps()
     say_all(["record a L", "R step"])
     power_loss()
     start([])
     expect say("record a", on: "later") == "OK a: on R at count 1trip, 3 2/3 beats left in bar 1"
     expect say("undo", on: "later")
       == "  took back R step\nOK a: on L at count 1, 4 beats left in bar 1"
-    expect say("undo", on: "later").starts_with("ERR empty:")
+    expect_refused("empty", ["undo"], on: "later")
   })
 }
 
 test "a phrase isn't changed by redefining or forgetting its steps, or by reusing its name" {
   with_server(() => {
-    define_basics()
+    setups.define_triplet_steps()
     say_all(["record a L", "R step R hop"])
     original = say("show a")
     say_all(["define step both -> same stamp:1", "forget hop"])
-    expect say("record a R").starts_with("ERR taken:")
+    expect_refused("taken", ["record a R"])
     expect say("show a") == original
   })
 }
@@ -240,21 +233,32 @@ test "a move that can't be saved is reported, and she can carry on" {
   with_server(() => {
     say_all(["record a L"])
     set_disk_fault(:full)
-    expect say("rest 1").starts_with("ERR storage:")
+    expect_refused("storage", ["rest 1"])
     set_disk_fault(:ok)
     expect say("rest 2").ends_with("OK a: on L at count 3, 2 beats left in bar 1")
   })
 }
 
 test "whatever fails, a line is kept whole or not at all, and an accepted one is kept" {
+  (setup, line, if_kept, if_dropped) = each<(List<Str>, Str, Str, Str)>(
+    (
+      ["define step free -> standing step:1", "record a L"],
+      "R step L step R step",
+      "OK a: on R at count 4, 1 beat left in bar 1",
+      "OK a: on L at count 1, 4 beats left in bar 1",
+    ),
+    (
+      ["record a L", "rest 1 rest 1/2 rest 1"],
+      "replace 1:2 with rest 1/4 rest 3/4",
+      "OK a: on L at count 4, 1 beat left in bar 1",
+      "OK a: on L at count 3&, 1 1/2 beats left in bar 1",
+    ),
+  )
   with_server(() => {
-    say_all(["define step free -> standing step:1", "record a L"])
-    reply = simulate(() => say("R step L step R step"))
-
+    say_all(setup)
+    reply = simulate(() => say(line))
     now = say("record a", on: "later")
-    is_kept = now == "OK a: on R at count 4, 1 beat left in bar 1"
-    is_dropped = now == "OK a: on L at count 1, 4 beats left in bar 1"
-    expect is_kept or (is_dropped and not reply.contains("OK"))
+    expect now == if_kept or (now == if_dropped and not reply.contains("OK"))
   })
 }
 
@@ -262,7 +266,7 @@ test "whatever fails, a line is kept whole or not at all, and an accepted one is
 
 test "a mirror swaps her feet, and its mirror is the original" {
   with_server(() => {
-    define_basics()
+    setups.define_triplet_steps()
     say_all(["record a L from 2", "R shuffle R step rest 1", "done"])
     original = say("show a")
     expect say("mirror a as b") == """
@@ -271,7 +275,7 @@ test "a mirror swaps her feet, and its mirror is the original" {
         1:3     rest 1                          on L
       OK b: 2 beats in 4, from 1:2 on R to 1:4 on L
       """
-    expect say("mirror b as a").starts_with("ERR taken:")
+    expect_refused("taken", ["mirror b as a"])
     say_all(["erase a"])
     expect say("mirror b as a") == original
   })
@@ -279,7 +283,7 @@ test "a mirror swaps her feet, and its mirror is the original" {
 
 test "a phrase can be added to a recording only from the stance that it begins on" {
   with_server(() => {
-    define_basics()
+    setups.define_triplet_steps()
     say_all(["record a L", "R shuffle R step rest 3", "mirror a as b", "record routine L"])
     expect say("add a") == "OK routine: on R at count 1, bar 1 is full"
     expect say("add a") == "ERR stance: that phrase begins on L, but you'd be standing on R"
@@ -291,7 +295,7 @@ test "a phrase can be added to a recording only from the stance that it begins o
 test "an added phrase keeps its own feet, even where either foot would do" {
   foot = each("L", "R")
   with_server(() => {
-    define_basics()
+    setups.define_triplet_steps()
     say_all(["record a both", "{foot} step rest 1", "record routine both"])
     expect say("add a") == "OK routine: on {foot} at count 2trip, 2 2/3 beats left in bar 1"
     expect say("show routine").replace("routine", "a") == say("show a")
@@ -319,15 +323,9 @@ test "none of a phrase is added if all of it won't fit" {
 
 // ## Bridging
 
-// The verse leaves her on L at count 4, and the chorus begins on R at count 1.
-fn record_verse_and_chorus() {
-  define_basics()
-  say_all(["record verse R", "L shuffle L step rest 2", "record chorus R", "L shuffle R hop"])
-}
-
 test "a bridge is offered, kept, and danced between its two phrases" {
   with_server(() => {
-    record_verse_and_chorus()
+    setups.record_triplet_phrases_to_bridge()
     expect say("bridge verse to chorus") == """
         verse leaves you on L at count 4
         chorus begins on R at count 1
@@ -343,14 +341,14 @@ test "a bridge is offered, kept, and danced between its two phrases" {
       OK offers 1 to 5 of 6, filling 1 beat
       """
     expect say("more") == "  6. R step  L step  R step\nOK offers 6 to 6 of 6, filling 1 beat"
-    expect say("more").starts_with("ERR empty:")
+    expect_refused("empty", ["more"])
     expect say("keep 2 as link") == """
         1:4      R step     step@4                  on R
         1:4trip  L shuffle  brush@4trip spank@4let  on R
       OK link: 1 beat in 4, from 1:4 on L to 2:1 on R
       """
-    expect say("keep 1 as verse").starts_with("ERR taken:")
-    for number in [0, 7] { expect say("keep {number} as b").starts_with("ERR missing:") }
+    expect_refused("taken", ["keep 1 as verse"])
+    expect_refused("missing", ["keep 0 as b", "keep 7 as b"])
 
     say_all(["record routine R", "add verse", "add link"])
     expect say("add chorus") == "OK routine: on R at count 2, 3 beats left in bar 2"
@@ -359,7 +357,7 @@ test "a bridge is offered, kept, and danced between its two phrases" {
 
 test "she can page through the shortest 50 offers, and start again with another rhythm" {
   with_server(() => {
-    record_verse_and_chorus()
+    setups.record_triplet_phrases_to_bridge()
     say_all(["bridge verse to chorus"])
     var offers = List<Text>()
     for page in 0..10 {
@@ -373,8 +371,8 @@ test "she can page through the shortest 50 offers, and start again with another 
     }
 
     expect Set.of(offers).size == 50 and offers.map(offer => offer.count("  ")).is_sorted()
-    expect say("more").starts_with("ERR empty:")
-    expect say("keep 51 as link").starts_with("ERR missing:")
+    expect_refused("empty", ["more"])
+    expect_refused("missing", ["keep 51 as link"])
     say_all(["keep 50 as link", "record copy L from 4", offers[49]])
     expect say("show copy").replace("copy", "link") == say("show link")
 
@@ -386,7 +384,7 @@ test "she can page through the shortest 50 offers, and start again with another 
 
 test "she's told when a rhythm brings the next phrase in off its count, or has no bridge" {
   with_server(() => {
-    record_verse_and_chorus()
+    setups.record_triplet_phrases_to_bridge()
     say_all(["record bow both", "bridge verse to chorus"])
     expect say("rhythm 1/2") == """
         1. R step  rest 1/6
@@ -394,7 +392,7 @@ test "she's told when a rhythm brings the next phrase in off its count, or has n
       OK offers 1 to 1 of 1, filling 1/2 beat
       """
     expect say("rhythm 1/4") == "OK no bridge: your steps can't sound that rhythm from L"
-    expect say("keep 1 as link").starts_with("ERR missing:")
+    expect_refused("missing", ["keep 1 as link"])
 
     say_all(["bridge verse to bow"])
     expect say("rhythm 1")
@@ -419,45 +417,34 @@ test "an offer can't be kept once its phrases or its steps have changed" {
     "erase chorus\nrecord chorus L",
   )
   with_server(() => {
-    record_verse_and_chorus()
+    setups.record_triplet_phrases_to_bridge()
     say_all(["bridge verse to chorus", "rhythm 1"])
     expect not say(change, on: "upstairs").contains("ERR")
-    expect say("keep 1 as link").starts_with("ERR stale:")
+    expect_refused("stale", ["keep 1 as link"])
     say_all(["rhythm 1", "keep 1 as link"])
   })
 }
 
 test "each mode's commands work only in it, and a refused bridge doesn't end a recording" {
   with_server(() => {
-    record_verse_and_chorus()
-    expect say("bridge verse to coda").starts_with("ERR missing:")
-    for line in ["rhythm 1", "more", "keep 1 as b"] { expect say(line).starts_with("ERR mode:") }
+    setups.record_triplet_phrases_to_bridge()
+    expect_refused("missing", ["bridge verse to coda"])
+    expect_refused("mode", ["rhythm 1", "more", "keep 1 as b"])
 
     say_all(["rest 1", "bridge verse to chorus"])
-    for line in ["rest 1", "undo", "add verse", "cut 1:1", "replace 1:1 with rest 1"] {
-      expect say(line).starts_with("ERR mode:")
-    }
+    expect_refused("mode", ["rest 1", "undo", "add verse", "cut 1:1", "replace 1:1 with rest 1"])
 
     expect say("done") == "OK done"
-    expect say("rhythm 1").starts_with("ERR mode:")
+    expect_refused("mode", ["rhythm 1"])
   })
 }
 
 // ## Ranges
 
-fn define_with_ranges() {
-  say_all([
-    "define shuffle free -> same brush:1/2 spank:1/2 range 1/4 to 2/3",
-    "define step free,both -> standing step:1/2 range 1/3 to 1",
-    "define hop standing -> same hop:1/2",
-  ])
-}
-
 test "a range is listed with its step, until a new definition replaces it" {
   with_server(() => {
-    define_with_ranges()
-    expect say("define flap free -> standing brush:1/3 step:2/3 range 1/2 to 1")
-      .starts_with("ERR range:")
+    setups.define_ranged_steps()
+    expect_refused("range", ["define flap free -> standing brush:1/3 step:2/3 range 1/2 to 1"])
     expect say("steps") == """
         hop standing -> same hop:1/2
         shuffle free -> same brush:1/2 spank:1/2 range 1/4 to 2/3
@@ -469,19 +456,9 @@ test "a range is listed with its step, until a new definition replaces it" {
   })
 }
 
-// Phrase a leaves her on L at count 4, and its mirror b begins on R at count 1.
-fn record_with_lengths() {
-  define_with_ranges()
-  say_all([
-    "record a L",
-    "R shuffle:2/3,1/3 R step:1 L shuffle:1/4,1/4 L step:1/2",
-    "mirror a as b",
-  ])
-}
-
 test "moves are counted at the lengths that she gives, if their steps allow them" {
   with_server(() => {
-    define_with_ranges()
+    setups.define_ranged_steps()
     say_all(["record a L"])
     expect say("R shuffle:2/3,1/3 R step:1 L shuffle:1/4,1/4 L step:1/2") == """
         1:1   R shuffle:2/3,1/3  brush@1 spank@1let  on L
@@ -492,17 +469,15 @@ test "moves are counted at the lengths that she gives, if their steps allow them
       """
 
     original = say("show a")
-    for line in [
+    expect_refused("range", [
       "R shuffle R step:1/4",
       "R shuffle:1/3,1/3,1/3",
       "L hop:1/3",
       "L shuffle:1",
       "L shuffle R step:1/4",
-    ] {
-      expect say(line).starts_with("ERR range:")
-    }
+    ])
 
-    expect say("R step:18/37").starts_with("ERR inexact:")
+    expect_refused("inexact", ["R step:18/37"])
     expect say("show a") == original
     expect say("mirror a as b") == """
         1:1   L shuffle:2/3,1/3  brush@1 spank@1let  on R
@@ -516,7 +491,7 @@ test "moves are counted at the lengths that she gives, if their steps allow them
 
 test "a phrase keeps its lengths through a narrower range, a power failure and an add" {
   with_server(() => {
-    record_with_lengths()
+    setups.record_retimed_phrase_and_mirror()
     original = say("show a")
     say_all([
       "define shuffle free -> same brush:2/3 spank:1/3",
@@ -540,7 +515,7 @@ fn expect_one_offer(rhythm: Str, offer: Str) {
 
 test "a step's last sound fills its room, or else has its own length and a rest" {
   with_server(() => {
-    record_with_lengths()
+    setups.record_retimed_phrase_and_mirror()
     say_all(["bridge a to b"])
     expect_one_offer("2/3 1/3", "L hop  rest 1/6  R step:1/3")
     expect_one_offer("1/4 3/4 4", "R shuffle:1/4,1/2  rest 1/4  R step  rest 7/2")
@@ -551,7 +526,7 @@ test "a step's last sound fills its room, or else has its own length and a rest"
 
 test "a kept bridge has its lengths, and an offer is stale once a range has changed" {
   with_server(() => {
-    record_with_lengths()
+    setups.record_retimed_phrase_and_mirror()
     say_all(["bridge a to b"])
     expect say("rhythm 1/3 1/3 1/3") == """
         1. R shuffle:1/3  R step:1/3
@@ -561,7 +536,7 @@ test "a kept bridge has its lengths, and an offer is stale once a range has chan
       """
     expect say("keep 1 as link").ends_with("OK link: 1 beat in 4, from 1:4 on L to 2:1 on R")
     say_all(["define step free,both -> standing step:1/2 range 1/3 to 2"])
-    expect say("keep 2 as other").starts_with("ERR stale:")
+    expect_refused("stale", ["keep 2 as other"])
 
     say_all(["define step free,both -> standing step:1/2", "record c L", "add a", "add link"])
     expect say("undo") == "  took back R step:1/3\nOK c: on L at count 4let, 1/3 beat left in bar 1"
@@ -570,7 +545,7 @@ test "a kept bridge has its lengths, and an offer is stale once a range has chan
 
 test "steps are left out of just the one search, and only if she has them" {
   with_server(() => {
-    record_with_lengths()
+    setups.record_retimed_phrase_and_mirror()
     say_all(["bridge a to b"])
     expect_one_offer("1/3 1/3 1/3 without shuffle", "R step:1/3  L step:1/3  R step:1/3")
     expect say("rhythm 1/3 1/3 1/3 without step")
@@ -591,7 +566,7 @@ test "steps are left out of just the one search, and only if she has them" {
 
 test "a sound's room ends where the next step's opening silence begins" {
   with_server(() => {
-    record_with_lengths()
+    setups.record_retimed_phrase_and_mirror()
     say_all(["define pull standing -> same rest:1/3 pull:1/3 range 1/4 to 1/2", "bridge a to b"])
     expect_one_offer("3/4 1/4 without shuffle", "R step:5/12  R pull:1/4")
 
@@ -605,19 +580,10 @@ test "a sound's room ends where the next step's opening silence begins" {
 
 // ## Changing the middle of a phrase
 
-fn record_six_moves() {
-  define_with_ranges()
-  say_all([
-    "define flap free -> standing brush:1/3 step:2/3",
-    "record a L from 4",
-    "R shuffle L hop rest 1/2 R step L flap R step:1",
-  ])
-}
-
 test "she cuts and replaces moves, and the others and a mirror of them stay as they were" {
   with_server(() => {
     expect_refused("mode", ["cut 1:1"])
-    record_six_moves()
+    setups.record_six_moves()
     image = say("mirror a as b")
     expect say("cut 2:1&") == """
         took out rest 1/2
@@ -678,7 +644,7 @@ test "she cuts and replaces moves, and the others and a mirror of them stay as t
 
 test "she's told which later move a change would leave on the wrong foot, and nothing changes" {
   with_server(() => {
-    record_six_moves()
+    setups.record_six_moves()
     original = say("show a")
     expect say("cut 2:2")
       == "ERR stance: L flap at 2:2& needs your left foot free, but you'd be standing on L"
@@ -702,29 +668,11 @@ test "when several connections cut at once, each cuts the phrase as the last one
   })
 }
 
-test "whatever fails, a replacement is kept whole or not at all, and an accepted one is kept" {
-  with_server(() => {
-    say_all(["record a L", "rest 1 rest 1/2 rest 1"])
-    reply = simulate(() => say("replace 1:2 with rest 1/4 rest 3/4"))
-
-    now = say("record a", on: "later")
-    is_kept = now == "OK a: on L at count 4, 1 beat left in bar 1"
-    is_dropped = now == "OK a: on L at count 3&, 1 1/2 beats left in bar 1"
-    expect is_kept or (is_dropped and not reply.contains("OK"))
-  })
-}
-
 // ## After a refused record, rhythm or bridge
-
-// She's left recording the verse, on R at count 3.
-fn record_chorus_then_verse() {
-  define_with_ranges()
-  say_all(["record chorus L", "R shuffle R step", "record verse L", "R shuffle L hop R step"])
-}
 
 test "a refused record ends the recording, and a misspelled command doesn't" {
   with_server(() => {
-    record_chorus_then_verse()
+    setups.stop_partway_through_a_verse()
     expect_refused("missing", ["record chorsu"])
     expect_refused("mode", ["cut 1:1 to 1:2", "undo", "rest 1"])
     verse = say("show verse").lines().map(line => copy line)
@@ -745,7 +693,7 @@ test "a refused record ends the recording, and a misspelled command doesn't" {
 
 test "a refused rhythm drops her offers, and a refused bridge ends the bridging" {
   with_server(() => {
-    record_chorus_then_verse()
+    setups.stop_partway_through_a_verse()
     say_all(["rest 1", "bridge verse to chorus"])
     expect say("rhythm 1/2 1/2").ends_with("OK offers 1 to 2 of 2, filling 1 beat")
     expect_refused("missing", ["rhythm 1/3 1/3 1/3 without shufle", "keep 1 as link"])
@@ -789,7 +737,7 @@ test "whatever the error, a refused line ends just what it was to replace, on it
   )
   is_recording = each(true, false)
   with_server(() => {
-    record_verse_and_chorus()
+    setups.record_triplet_phrases_to_bridge()
     for on in ["studio", "upstairs"] {
       _ = say(if is_recording { "record verse" } else { "bridge verse to chorus\nrhythm 1" }, on)
     }
@@ -808,7 +756,7 @@ test "whatever the error, a refused line ends just what it was to replace, on it
 
 test "a move that's taken out or back is marked if its step has other timing now" {
   with_server(() => {
-    record_chorus_then_verse()
+    setups.stop_partway_through_a_verse()
     say_all([
       "rest 1",
       "define shuffle free -> same brush:1/3 spank:1/3",
@@ -896,11 +844,11 @@ test "an edit that can't be saved leaves the notebook as it was, and works when 
     ("bridge verse to chorus\nrhythm 1", "keep 1 as new"),
   )
   with_server(() => {
-    record_verse_and_chorus()
+    setups.record_triplet_phrases_to_bridge()
     say_all([mode])
     original = whole_notebook("studio")
     set_disk_fault(:full)
-    expect say(line).starts_with("ERR storage:")
+    expect_refused("storage", [line])
     set_disk_fault(:ok)
     expect whole_notebook("studio") == original
 

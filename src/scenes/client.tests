@@ -13,6 +13,6 @@ pub fn say_all(lines: [Str]) {
   for line in lines { expect say(line).lines().last()?.starts_with("OK ") == true }
 }
 
-pub fn expect_refused(code: Str, lines: [Str]) {
-  for line in lines { expect say(line).starts_with("ERR {code}:") }
+pub fn expect_refused(code: Str, lines: [Str], on: Str = "studio") {
+  for line in lines { expect say(line, on).starts_with("ERR {code}:") }
 }

@@ -1,11 +1,10 @@
 // These tests run the real main on a simulated network, disk and clock.
 import random
-import tasks
 import server/scenarios {
   checkpoint, power_loss, send_sigterm, set_disk_fault, start, wait, write_bytes,
 }
 import ./fixtures { pick }
-import ./scenes/client { expect_refused, greeting, say, say_all }
+import ./scenes/client { expect_refused, greeting, say, say_all, whole_notebook }
 import ./scenes/setups
 
 with scenarios
@@ -14,15 +13,6 @@ with scenarios
 pub fn with_server(scenario: fn()) { scenarios.run(main, settings: ["--port", "8090"], scenario) }
 
 // ## Steps and connections
-
-test "a defined step survives a power failure" {
-  with_server(() => {
-    expect say("define hop standing -> same hop:1") == "OK defined hop"
-    power_loss()
-    start([])
-    expect say("DEFINE Hop standing -> same land:1", on: "later") == "OK redefined hop"
-  })
-}
 
 test "steps are listed by name until they're forgotten" {
   with_server(() => {
@@ -200,65 +190,6 @@ test "phrases are listed until they're erased" {
 
     expect say("done") == "OK done"
     expect say("phrases") == "  a: 4 beats in 4, from 1:1 on both to 2:1 on both\nOK 1 phrase"
-  })
-}
-
-test "when several connections step onto the same foot at once, only one is accepted" {
-  with_server(() => {
-    say_all(["define step free -> standing step:1", "record a L"])
-    for i in 0..3 { _ = say("record a", on: "window-{i}") }
-    replies = simulate(only: [], () => tasks.map_index(3, i => say("R step", on: "window-{i}")))
-    expect replies.count(reply => reply.starts_with("ERR stance:")) == 2
-    expect say("done") == "OK a: 1 beat in 4, from 1:1 on L to 1:2 on R"
-  })
-}
-
-test "when several connections take the same name at once, only one gets it" {
-  lines = ["record new R", "mirror a as new", "record new both"]
-  with_server(() => {
-    say_all(["record a L", "rest 1"])
-    replies = simulate(only: [], () => tasks.map_index(3, i => say(lines[i], on: "window-{i}")))
-    expect replies.count(reply => reply.starts_with("ERR taken:")) == 2
-
-    winner = replies.find_where(reply => reply.contains("OK new:")) else panic("nobody got it")
-    expect say("show new").ends_with(["1:1 on R", "1:2 on R", "1:1 on both"][winner])
-    for i in 0..3 {
-      is_recording = i == winner and lines[i].starts_with("record")
-      expect say("rest 1", on: "window-{i}").starts_with("ERR mode:") != is_recording
-    }
-  })
-}
-
-test "a move that can't be saved is reported, and she can carry on" {
-  with_server(() => {
-    say_all(["record a L"])
-    set_disk_fault(:full)
-    expect_refused("storage", ["rest 1"])
-    set_disk_fault(:ok)
-    expect say("rest 2").ends_with("OK a: on L at count 3, 2 beats left in bar 1")
-  })
-}
-
-test "whatever fails, a line is kept whole or not at all, and an accepted one is kept" {
-  (setup, line, if_kept, if_dropped) = each<(List<Str>, Str, Str, Str)>(
-    (
-      ["define step free -> standing step:1", "record a L"],
-      "R step L step R step",
-      "OK a: on R at count 4, 1 beat left in bar 1",
-      "OK a: on L at count 1, 4 beats left in bar 1",
-    ),
-    (
-      ["record a L", "rest 1 rest 1/2 rest 1"],
-      "replace 1:2 with rest 1/4 rest 3/4",
-      "OK a: on L at count 4, 1 beat left in bar 1",
-      "OK a: on L at count 3&, 1 1/2 beats left in bar 1",
-    ),
-  )
-  with_server(() => {
-    say_all(setup)
-    reply = simulate(() => say(line))
-    now = say("record a", on: "later")
-    expect now == if_kept or (now == if_dropped and not reply.contains("OK"))
   })
 }
 
@@ -657,17 +588,6 @@ test "she's told which later move a change would leave on the wrong foot, and no
   })
 }
 
-test "when several connections cut at once, each cuts the phrase as the last one left it" {
-  with_server(() => {
-    say_all(["record a L", "rest 1 rest 2 rest 3"])
-    for i in 0..3 { _ = say("record a", on: "window-{i}") }
-    replies = simulate(only: [], () => tasks.map_index(3, i => say("cut 1:2", on: "window-{i}")))
-    expect replies.map(reply => copy reply.lines()[0]).sorted()
-      == ["  took out rest 2", "  took out rest 3", "ERR missing: no move begins at 1:2"]
-    expect say("done") == "OK a: 1 beat in 4, from 1:1 on L to 1:2 on L"
-  })
-}
-
 // ## After a refused record, rhythm or bridge
 
 test "a refused record ends the recording, and a misspelled command doesn't" {
@@ -820,42 +740,4 @@ test "an unmarked move is entered again with the same timing, or else refused" (
       }
     }
   )
-}
-
-// ## Every kind of edit, when things fail
-
-fn whole_notebook(on: Str) -> Text {
-  ["steps", "phrases", "show verse", "show chorus", "show new"]
-    .map(line => say(line, on))
-    .join("\n")
-}
-
-test "an edit that can't be saved leaves the notebook as it was, and works when it's tried again" {
-  (mode, line) = each(
-    ("done", "define hop any -> both jump:1"),
-    ("done", "forget hop"),
-    ("done", "record new L"),
-    ("done", "mirror verse as new"),
-    ("done", "erase verse"),
-    ("record chorus", "add verse"),
-    ("record chorus", "undo"),
-    ("record chorus", "cut 1:1"),
-    ("record chorus", "replace 1:1 with rest 1"),
-    ("bridge verse to chorus\nrhythm 1", "keep 1 as new"),
-  )
-  with_server(() => {
-    setups.record_triplet_phrases_to_bridge()
-    say_all([mode])
-    original = whole_notebook("studio")
-    set_disk_fault(:full)
-    expect_refused("storage", [line])
-    set_disk_fault(:ok)
-    expect whole_notebook("studio") == original
-
-    say_all([line])
-    edited = whole_notebook("studio")
-    power_loss()
-    start([])
-    expect edited != original and whole_notebook("later") == edited
-  })
 }

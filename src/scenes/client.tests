@@ -16,3 +16,10 @@ pub fn say_all(lines: [Str]) {
 pub fn expect_refused(code: Str, lines: [Str], on: Str = "studio") {
   for line in lines { expect say(line, on).starts_with("ERR {code}:") }
 }
+
+// Lists the steps and the phrases, and shows those called verse, chorus and new.
+pub fn whole_notebook(on: Str) -> Text {
+  ["steps", "phrases", "show verse", "show chorus", "show new"]
+    .map(line => say(line, on))
+    .join("\n")
+}

@@ -13,6 +13,7 @@ SOUND = "s" * 40
 QUICKER = "1000000000001/577614211574400"
 SLOWER = "1000000000003/577614211574400"
 OK_OR_FULL = ("OK", "ERR storage:")
+MEMORY_IS_FULL = "ERR storage: there isn't enough memory for that, so erase some phrases\n"
 
 
 @contextlib.contextmanager
@@ -206,10 +207,14 @@ def longest_listings():
 
 
 def copies_until_full(client, name):
+    """Returns the names of the copies that fit, and the reply to the one that didn't."""
     copies = []
-    while client.fits(f"mirror {name} as {name}-{len(copies)}"):
-        copies.append(f"{name}-{len(copies)}")
-    return copies
+    while True:
+        copy = f"{name}-{len(copies)}"
+        reply = client.say(f"mirror {name} as {copy}", OK_OR_FULL)[-1]
+        if not reply.startswith("OK"):
+            return copies, reply
+        copies.append(copy)
 
 
 def a_long_phrase_fills_memory(fewest_copies):
@@ -218,10 +223,10 @@ def a_long_phrase_fills_memory(fewest_copies):
     client.say("record a L")
     for _ in range(10):
         client.say("R shuffle " * 490)
-    copies = copies_until_full(client, "a")
+    copies, refusal = copies_until_full(client, "a")
     assert len(copies) >= fewest_copies, len(copies)
-    for line in ["rest 1", "undo", "cut 1:1"]:
-        client.say(line, OK_OR_FULL)
+    replies = [client.say(line, OK_OR_FULL)[-1] for line in ["rest 1", "undo", "cut 1:1"]]
+    assert MEMORY_IS_FULL in [refusal, *replies], (refusal, replies)
     replies = client.paste(["record tiny L", "rest 1", "record a", "rest 1"])
     assert all(reply.startswith(OK_OR_FULL + ("ERR mode:",)) for reply in replies), replies
     for name in copies:
@@ -251,7 +256,7 @@ def every_command_as_memory_fills(client, sounds, moves):
     for name in ["large", "medium", "small"]:
         client.say("bridge large to large")
         client.fits(search)  # The connection holds these offers while memory fills.
-        fillers += copies_until_full(client, name)
+        fillers += copies_until_full(client, name)[0]
         client.say(f"erase {fillers.pop()}")
         if not client.fits(search):
             client.say("keep 1 as link", "ERR missing")
@@ -292,7 +297,7 @@ def several_clients_fill_memory():
 
     def fill(name):
         client = clients[name]
-        copies = copies_until_full(client, name)
+        copies, _ = copies_until_full(client, name)
         replies = client.paste(["undo", f"show {name}", "cut 1:1", "rest 1"] * 10)
         assert all(reply.startswith(OK_OR_FULL) for reply in replies), replies
         return copies

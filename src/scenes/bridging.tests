@@ -114,6 +114,51 @@ test "steps are left out of just the one search, and only if she has them" {
   })
 }
 
+test "no gap is named between two meters, and it's a whole bar between equal counts" {
+  with_server(() => {
+    setups.record_triplet_verse_and_mirror()
+    say_all(["record waltz R in 3 from 2"])
+    expect say("bridge verse to waltz") == """
+        verse leaves you on L at count 4
+        waltz begins on R at count 2
+      OK give a rhythm
+      """
+    expect say("rhythm 1/3") == """
+        1. R step
+        note: waltz was recorded in 3, and this is in 4
+        note: waltz was recorded from count 2, and comes in on 4trip
+      OK offers 1 to 1 of 1, filling 1/3 beat
+      """
+
+    say_all(["record bar L", "rest 4"])
+    expect say("bridge bar to verse") == """
+        bar leaves you on L at count 1
+        verse begins on L at count 1
+        a gap of 4 beats, or whole bars more, brings it in on its count
+      OK give a rhythm
+      """
+  })
+}
+
+// Expects an offer to be kept as a phrase of these steps.
+fn expect_kept(number: Int, name: Str, steps: Str) {
+  lines = say("keep {number} as {name}").lines().map(line => line.words().map(word => copy word))
+  expect lines[lines.size - 1][..2].join(" ") == "OK {name}:"
+  expect lines[..lines.size - 1].map(words => words[1..3].join(" ")).join(" ") == steps
+}
+
+test "she can keep an offer that hasn't been shown, and then others, and still ask for more" {
+  with_server(() => {
+    setups.record_triplet_verse_and_mirror()
+    say_all(["bridge verse to answer"])
+    expect say("rhythm 1/3 1/3 1/3").ends_with("OK offers 1 to 5 of 6, filling 1 beat")
+    expect_kept(6, "link", "R step L step R step")
+    expect_refused("taken", ["keep 1 as link"])
+    expect_kept(1, "other", "R shuffle R step")
+    expect say("more") == "  6. R step  L step  R step\nOK offers 6 to 6 of 6, filling 1 beat"
+  })
+}
+
 // ## Lengths in an offer
 
 // Expects a rhythm of one beat, or whole bars more, to have just this offer.
@@ -188,5 +233,15 @@ test "an offer is stale once a step's range has changed" {
     say_all(["bridge a to b", "rhythm 1/3 1/3 1/3", "keep 1 as link"])
     say_all(["define step free,both -> standing step:1/2 range 1/3 to 2"])
     expect_refused("stale", ["keep 2 as other"])
+  })
+}
+
+test "an offer can be kept again once its erased phrase is back, with no new search" {
+  with_server(() => {
+    setups.record_triplet_verse_and_mirror()
+    say_all(["bridge verse to answer", "rhythm 1/3 1/3 1/3", "erase answer"])
+    expect say("keep 2 as third") == "ERR missing: you have no phrase called answer"
+    say_all(["mirror verse as answer"])
+    expect_kept(2, "third", "R step L shuffle")
   })
 }

@@ -121,6 +121,22 @@ test "she's told which later move a change would leave on the wrong foot, and no
   })
 }
 
+test "a replacement with several faults is refused for the first" {
+  with_server(() => {
+    setups.record_triplet_verse_and_mirror()
+    say_all(["bridge verse to answer"])
+    expect_refused("syntax", ["replace 1:9 with R wing rest 0"])
+    expect_refused("mode", ["replace 1:9 with R wing"])
+
+    say_all(["record verse"])
+    expect say("replace 1:9 with R wing") == "ERR missing: you have no step called wing"
+    expect_refused("range", ["replace 1:9 with R shuffle:1"])
+    expect_refused("syntax", ["replace 1:9 with L shuffle"])
+    expect say("replace 9:1 with L shuffle") == "ERR missing: no move begins at 9:1"
+    expect_refused("stance", ["replace 1:1 with L shuffle"])
+  })
+}
+
 // ## Moves whose steps have been redefined
 
 test "a move that's taken out or back is marked if its step has other timing now" {
@@ -144,6 +160,27 @@ test "a move that's taken out or back is marked if its step has other timing now
     expect say("undo").starts_with("  took back R step:1/2 (old)\n")
     say_all(["forget shuffle"])
     expect say("undo").starts_with("  took back R shuffle\n")
+  })
+}
+
+test "the mark compares a step's own timing then and now, and can't be entered" {
+  with_server(() => {
+    say_all([
+      "define toe any -> same toe:1/2 range 1/4 to 1",
+      "record swing L",
+      "R toe:1/3 R toe",
+      "define toe any -> same toe:1/3 range 1/4 to 1",
+    ])
+    expect say("replace 1:1 with rest 1") == """
+        took out R toe:1/3 (old)
+        1:1  rest 1         on L
+        1:2  R toe   toe@2  on L
+      OK swing: on L at count 2&, 2 1/2 beats left in bar 1
+      """
+    expect_refused("syntax", ["R toe:1/3 (old)"])
+
+    say_all(["define toe any -> same toe:1/2"])
+    expect say("undo").starts_with("  took back R toe\n")
   })
 }
 

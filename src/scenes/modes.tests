@@ -20,6 +20,20 @@ test "each mode's commands work only in it, and a refused bridge doesn't end a r
   })
 }
 
+test "a recording goes by its phrase's name, even once that's given to another" {
+  with_server(() => {
+    setups.record_triplet_verse_and_mirror()
+    verse = say("show verse")
+    say_all(["record take L", "R shuffle R step", "erase take"])
+    expect_refused("missing", ["rest 1"])
+
+    say_all(["mirror verse as take"])
+    expect say("undo")
+      == "  took back R step\nOK take: on L at count 3let, 1 1/3 beats left in bar 1"
+    expect say("show verse") == verse and verse.lines().size == 7
+  })
+}
+
 // ## After a refused line
 
 test "a refused record ends the recording, and a misspelled command doesn't" {

@@ -23,7 +23,8 @@ test "a move that can't be saved is reported, and she can carry on" {
   with_server(() => {
     say_all(["record a L"])
     set_disk_fault(:full)
-    expect_refused("storage", ["rest 1"])
+    expect say("rest 1")
+      == "ERR storage: that may not have been saved, so look before you enter it again"
     set_disk_fault(:ok)
     expect say("rest 2").ends_with("OK a: on L at count 3, 2 beats left in bar 1")
   })

@@ -18,6 +18,17 @@ pub fn record_triplet_phrases_to_bridge() {
   say_all(["record verse R", "L shuffle L step rest 2", "record chorus R", "L shuffle R hop"])
 }
 
+// The verse has six moves, and leaves her on L at count 4. Its mirror, the answer, begins on R at
+// count 1.
+pub fn record_triplet_verse_and_mirror() {
+  define_triplet_steps()
+  say_all([
+    "record verse L",
+    "R shuffle L hop R step rest 2/3 L shuffle L step",
+    "mirror verse as answer",
+  ])
+}
+
 // ## Steps with ranges, whose own sounds are half a beat
 
 pub fn define_ranged_steps() {

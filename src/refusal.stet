@@ -1,4 +1,6 @@
-// Why a line was refused, and how that's put to the dancer. A refused line changes nothing.
+// Every ERR that the server gives, and how it's put to the dancer. A refused line leaves the
+// notebook alone, unless it's `may_be_unsaved`. It may also end what she was doing, as
+// `Mode.abandon` says.
 import ./bars { Position }
 import ./beats
 import ./names { Name }
@@ -34,6 +36,13 @@ pub type Refusal =
   | no_such_offer(Int)
   | stale_offer
   | over_limit(limit: Int, things: Text)
+  | may_be_unsaved
+  | memory_is_full
+  | unfinished_line
+  | line_too_long(max_size: Int)
+  | busy
+
+pub fn Refusal.reply(self) -> Text { "ERR {@explain()}" }
 
 // The first word is a code for programs, and the rest is for her.
 pub fn Refusal.explain(self) -> Text {
@@ -71,6 +80,11 @@ pub fn Refusal.explain(self) -> Text {
     :no_such_offer(number) => "missing: there's no offer {number}"
     :stale_offer => "stale: a phrase or a step has changed, so give the rhythm again"
     :over_limit(limit, things) => "limit: there can be at most {limit} {things}"
+    :may_be_unsaved => "storage: that may not have been saved, so look before you enter it again"
+    :memory_is_full => "storage: there isn't enough memory for that, so erase some phrases"
+    :unfinished_line => "unfinished: your last line had no newline, so it wasn't run"
+    :line_too_long(max_size) => "limit: a line has at most {max_size} bytes"
+    :busy => "busy: try again later"
   }
 }
 

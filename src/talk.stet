@@ -9,10 +9,9 @@ import ./refusal { Refusal }
 
 const max_line_size = 8_192
 
-const may_be_unsaved =
-  "ERR storage: that may not have been saved, so look before you enter it again"
-
-const memory_is_full = "ERR storage: there isn't enough memory for that, so erase some phrases"
+// These are written ahead of time, since the server may have no memory to spare when they're sent.
+const busy_goodbye: Text = "{Refusal.busy.reply()}\n"
+const too_long_goodbye: Text = "{Refusal.line_too_long(max_line_size).reply()}\n"
 
 pub const options: listener.Options = listener.Options {
   idle_timeout: 4h,  // She may rehearse for a long while between two lines.
@@ -41,7 +40,7 @@ pub fn handle_connection(edit connection: listener.Connection) {
 fn next_line(edit connection: listener.Connection) -> Text {
   line = connection.read_line(max_line_size) catch reason {
     if reason is :closed | :idle | :draining and not connection.buffered().trim().is_empty() {
-      connection.send("ERR unfinished: your last line had no newline, so it wasn't run\n")
+      connection.send("{Refusal.unfinished_line.reply()}\n")
       connection.flush()
       connection.mark_idle()  // Otherwise the reply would count as cut off, and be lost in a reset.
     }
@@ -79,20 +78,21 @@ fn answer(edit mode: Mode, line: Str, is_first_line: Bool) -> Reply {
 
   carry_out(edit mode, line) catch e {
     mode.abandon(protocol.first_word(line))
-    match e {
-      // A client that opens with something else may be speaking another protocol, so its later
-      // lines mustn't run. After that, an unknown word is only a typing slip.
-      Refusal(refusal) =>
-        Reply("ERR {refusal.explain()}", is_last: is_first_line and refusal is :unknown_command)
+    refusal: Refusal = match e {
+      Refusal(given) => given
       error.Error(failure) => {
         Log.line("couldn't save a change: {failure}")
-        Reply(may_be_unsaved)
+        :may_be_unsaved
       }
       tasks.StopReport(stop) => {
         if stop.reason is not :memory { fail listener.EndReason.stopped(stop.reason) }
-        Reply(if stop.had_side_effect { may_be_unsaved } else { memory_is_full })
+        if stop.had_side_effect { :may_be_unsaved } else { :memory_is_full }
       }
     }
+
+    // A client that opens with something else may be speaking another protocol, so its later
+    // lines mustn't run. After that, an unknown word is only a typing slip.
+    Reply(refusal.reply(), is_last: is_first_line and refusal is :unknown_command)
   }
 }
 
@@ -115,8 +115,8 @@ fn carry_out(edit mode: Mode, line: Str) -> Reply {
 // The listener calls this whenever a connection ends, unless handle_connection returned normally.
 pub fn send_goodbye(socket: net.Conn, reason: listener.EndReason) {
   match reason {
-    :full => _ = Net.write(socket, "ERR busy: try again later\n")
-    :too_long => _ = Net.write(socket, "ERR limit: a line has at most {max_line_size} bytes\n")
+    :full => _ = Net.write(socket, busy_goodbye)
+    :too_long => _ = Net.write(socket, too_long_goodbye)
     :draining | :idle | :stopped(_) | :closed | :aborted => {}
   }
 }

@@ -1,0 +1,1 @@
+expect busy_goodbye == "ERR busy: try again later\n"

@@ -2,6 +2,7 @@
 // command's change, so that nothing is saved if there's no memory to write it.
 import ./bars { Span }
 import ./bridging { Bridging }
+import ./modes { Mode }
 import ./names { Name }
 import ./notebook { database, Notebook }
 import ./phrases { Move, Phrase }
@@ -11,25 +12,8 @@ import ./sheet { ok }
 
 const help: Str = embed "help.txt"
 
-// What one connection is in the middle of. A recording has no draft: each line goes straight into
-// the notebook, so a dropped connection loses nothing.
-pub type Mode = browsing | recording(phrase: Name) | bridging(Bridging)
-
-pub spec fn Mode.has_offers(self) -> Bool { self is :bridging(between) and between.has_offers() }
-
-// A line that begins with this word was refused. She may have pasted more lines after it, and they
-// mustn't act on the recording, the phrases or the offers that it was to replace.
-pub fn Mode.abandon(edit self, first_word: Str) {
-  match first_word {
-    "record" => if self is :recording(_) { self = :browsing }
-    "bridge" => if self is :bridging(_) { self = :browsing }
-    "rhythm" => if edit self is :bridging(between) { between.drop_offers() }
-    else => {}
-  }
-}
-
 pub fn respond(edit mode: Mode, command: Command) -> Text {
-  // A command that fails leaves the mode and the offers as they were, for `abandon` to decide on.
+  // A command that fails leaves the mode and the offers as they were.
   claim if fails { mode == old mode }
 
   // A line is at most one change to the notebook, and isn't refused once that has been kept.
@@ -122,11 +106,6 @@ fn begin_recording(edit mode: Mode, name: Name, phrase: Phrase) -> Text {
   ok(sheet.progress(name, phrase))
 }
 
-fn Mode.phrase_being_recorded(self) -> Name {
-  :recording(name) = self else fail Refusal.not_recording
-  name
-}
-
 fn enter(name: Name, cues: [Cue]) -> Text {
   notebook.change(book => {
     // The whole line's lengths are checked before any of its stances.
@@ -189,11 +168,6 @@ fn begin_bridging(edit mode: Mode, between: Bridging) -> Text {
   introduction = between.introduce(database.state())
   mode = :bridging(between)
   introduction
-}
-
-fn Mode.current_bridging(edit self) -> edit Bridging fails Refusal {
-  if edit self is :bridging(between) { return between }
-  fail Refusal.not_bridging
 }
 
 fn keep(between: Bridging, number: Int, name: Name) -> Text {

@@ -84,8 +84,19 @@ pub fn parse(line: Str) -> Command {
   }
 }
 
-// This says what a line was meant to be, even if the rest of it can't be read.
-pub fn first_word(line: Str) -> Text { (line.words().first() else "").lower_ascii() }
+// The commands that open a new recording, bridging or list of offers, in place of the last.
+pub type Opener = record | bridge | rhythm
+
+// Says which of those a line was meant to be, even if the rest of it can't be read.
+pub fn opener(line: Str) -> Opener? {
+  claim (result == :record) == (first_word(line) == "record")
+  claim (result == :bridge) == (first_word(line) == "bridge")
+  claim (result == :rhythm) == (first_word(line) == "rhythm")
+
+  Opener.from_name(first_word(line))
+}
+
+fn first_word(line: Str) -> Text { (line.words().first() else "").lower_ascii() }
 
 fn parse_name(word: Str) -> Name { Name.of(word) else fail Refusal.bad_name }
 

@@ -1,6 +1,6 @@
 // Every ERR that the server gives, and how it's put to the dancer. A refused line leaves the
 // notebook alone, unless it's `may_be_unsaved`. It may also end what she was doing, as
-// `Mode.abandon` says.
+// `Mode.after_refusal` says.
 import ./bars { Position }
 import ./beats
 import ./names { Name }

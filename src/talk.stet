@@ -3,7 +3,8 @@ import error
 import net
 import tasks
 import server/listener
-import ./dialogue { Mode }
+import ./dialogue
+import ./modes { Mode }
 import ./protocol
 import ./refusal { Refusal }
 
@@ -59,25 +60,10 @@ fn Reply.new(text: Str, is_last: Bool = false) -> Reply {
 }
 
 fn answer(edit mode: Mode, line: Str, is_first_line: Bool) -> Reply {
-  spec word = protocol.first_word(line)
-
-  // If a line can't be read or is refused, her next ones can't act on what it was to replace.
-  claim if carry_out never returned _ and word == "record" { mode is not :recording(_) }
-  claim if carry_out never returned _ and word is "rhythm" | "bridge" { not mode.has_offers() }
-
-  // She loses nothing else by it.
-  claim if carry_out never returned _ {
-    match old mode {
-      :recording(_) if word == "record" => mode is :browsing
-      :bridging(_) if word == "bridge" => mode is :browsing
-      :bridging(before) if word == "rhythm" =>
-        mode is :bridging(after) and after.has_same_phrases(before)
-      else => mode == old mode
-    }
-  }
+  claim if carry_out never returned _ { mode == (old mode).after_refusal(protocol.opener(line)) }
 
   carry_out(edit mode, line) catch e {
-    mode.abandon(protocol.first_word(line))
+    mode = mode.after_refusal(protocol.opener(line))
     refusal: Refusal = match e {
       Refusal(given) => given
       error.Error(failure) => {

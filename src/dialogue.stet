@@ -12,7 +12,7 @@ import ./sheet { ok }
 
 const help: Str = embed "help.txt"
 
-pub fn respond(edit mode: Mode, command: Command) -> Text {
+pub fn run_command(edit mode: Mode, command: Command) -> Text {
   // A command that fails leaves the mode and the offers as they were.
   claim if fails { mode == old mode }
 

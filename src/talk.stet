@@ -29,7 +29,7 @@ pub fn handle_connection(edit connection: listener.Connection) {
     line = next_line(edit connection)
     if line.is_blank() { continue }
 
-    reply = answer(edit mode, line, is_first_line)
+    reply = handle_line(edit mode, line, is_first_line)
     connection.send(reply.text.value)
     if reply.is_last { return }
     is_first_line = false
@@ -59,43 +59,51 @@ fn Reply.new(text: Str, is_last: Bool = false) -> Reply {
   Reply { text: Frozen.of("{text}\n"), is_last }
 }
 
-fn answer(edit mode: Mode, line: Str, is_first_line: Bool) -> Reply {
-  claim if carry_out never returned _ { mode == (old mode).after_refusal(protocol.opener(line)) }
+// Runs a line and moves her on to the mode that it leaves, whether it's accepted or refused.
+fn handle_line(edit mode: Mode, line: Str, is_first_line: Bool) -> Reply {
+  claim if run_isolated never returned _ { mode == (old mode).after_refusal(protocol.opener(line)) }
 
-  carry_out(edit mode, line) catch e {
+  (next_mode, reply) = run_isolated(mode, line) catch e {
     mode = mode.after_refusal(protocol.opener(line))
-    refusal: Refusal = match e {
-      Refusal(given) => given
-      error.Error(failure) => {
-        Log.line("couldn't save a change: {failure}")
-        :may_be_unsaved
-      }
-      tasks.StopReport(stop) => {
-        if stop.reason is not :memory { fail listener.EndReason.stopped(stop.reason) }
-        if stop.had_side_effect { :may_be_unsaved } else { :memory_is_full }
-      }
+    match e {
+      // A client that opens with something else may be speaking another protocol, so its later
+      // lines mustn't run. After that, an unknown word is only a typing slip.
+      Refusal(refusal) =>
+        return Reply(refusal.reply(), is_last: is_first_line and refusal is :unknown_command)
+      listener.EndReason(reason) => fail reason
     }
-
-    // A client that opens with something else may be speaking another protocol, so its later
-    // lines mustn't run. After that, an unknown word is only a typing slip.
-    Reply(refusal.reply(), is_last: is_first_line and refusal is :unknown_command)
   }
-}
-
-// A task that runs out of memory is stopped. Each line has its own, so the connection outlives it.
-fn carry_out(edit mode: Mode, line: Str) -> Reply {
-  claim if fails { mode == old mode }
-  claim if succeeds { dialogue.respond returned _ }
-
-  (next_mode, reply) = tasks.isolated(() => {
-    var draft = copy mode
-    command = protocol.parse(line)
-    text = dialogue.respond(edit draft, command)
-    (draft, Reply(text, is_last: command is :quit))
-  })
 
   mode = next_mode
   reply
+}
+
+// Runs a line on a copy of the mode, in a task of its own, so that running out of memory stops only
+// that task. Any failure that the connection can outlive becomes a Refusal.
+fn run_isolated(mode: Mode, line: Str) -> (Mode, Reply) {
+  claim if succeeds { dialogue.run_command returned _ }
+
+  tasks.isolated(() => {
+    var draft = copy mode
+    command = protocol.parse(line)
+    text = dialogue.run_command(edit draft, command)
+    (draft, Reply(text, is_last: command is :quit))
+  }) catch e {
+    match e {
+      Refusal(refusal) => fail refusal
+      error.Error(failure) => {
+        Log.line("couldn't save a change: {failure}")
+        fail Refusal.may_be_unsaved
+      }
+      tasks.StopReport(stop) => fail refusal_for_stop(stop)
+    }
+  }
+}
+
+// Any stop but a lack of memory ends the connection.
+fn refusal_for_stop(stop: tasks.StopReport) -> Refusal {
+  if stop.reason is not :memory { fail listener.EndReason.stopped(stop.reason) }
+  if stop.had_side_effect { :may_be_unsaved } else { :memory_is_full }
 }
 
 // The listener calls this whenever a connection ends, unless handle_connection returned normally.

@@ -44,12 +44,6 @@ pub fn Count.time_until(self, next: Count) -> Ticks? {
   if next.offset > @offset { next.offset - @offset } else { @time_to_bar_line() + next.offset }
 }
 
-// Names the bar and count that are reached in this much time, as in "2:3&". This count is in bar 1.
-pub fn Count.position_after(self, time: Ticks) -> Text {
-  (bar_lines, count) = @advance(time)
-  "{bar_lines + 1}:{count.spoken()}"
-}
-
 pub fn Count.spoken(self) -> Text { spoken_count(@offset) }
 
 fn spoken_count(offset: Ticks) -> Text {
@@ -81,11 +75,20 @@ fn parse_part(suffix: Str) -> Ticks {
 
 // ## Positions
 
-// A bar and a count as she gives them, before the meter is known. The bar may be too large for an
+// A bar and a count, which she may give before the meter is known. Her bar may be too large for an
 // Int, so it's kept as its digits, with no leading zeros.
 pub data Position { bar: Text, offset: Ticks }
 
-// Reads a position as `position_after` writes it, with its count in any spelling.
+// The position that's reached in this much time. This count is in bar 1.
+pub fn Count.position_after(self, time: Ticks) -> Position {
+  (bar_lines, count) = @advance(time)
+  Position { bar: "{bar_lines + 1}", offset: count.offset }
+}
+
+// Writes a position, as in "2:3&".
+pub fn Position.written(self) -> Text { "{@bar}:{spoken_count(@offset)}" }
+
+// Reads a position as `written` gives it, with its count in any spelling.
 pub fn parse_position(word: Str) -> Position {
   (digits, some(written_count)) = word.cut(':') else fail Refusal.bad_position
   bar = digits[digits.bytes.skip(0, "0")..]
@@ -95,8 +98,6 @@ pub fn parse_position(word: Str) -> Position {
   count = parse_count(written_count, max_meter) catch :over_limit(_, _) { fail Refusal.bad_count }
   Position { bar, offset: count.offset }
 }
-
-pub fn Position.written(self) -> Text { "{@bar}:{spoken_count(@offset)}" }
 
 // Whether this position is reached in this much time from `start`, which is in bar 1.
 pub fn Position.is_reached(self, start: Count, time: Ticks) -> Bool {

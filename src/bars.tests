@@ -1,7 +1,7 @@
 import ./fixtures { span }
 
 fn position(meter: Meter, from: Str, time: Str) -> Text {
-  parse_count(from, meter).position_after(beats.parse(time))
+  parse_count(from, meter).position_after(beats.parse(time)).written()
 }
 
 expect ["1/4", "1/3", "1/2", "2/3", "3/4", "6/5", "4", "21/2"].map(time => position(4, "1", time))
@@ -31,8 +31,8 @@ test "a position reads back as it was listed, and is reached at no other time" (
   other: Ticks,
 ) {
   (_, start) = Count { meter, offset: 0 }.advance(pickup)
-  listed = parse_position(start.position_after(time))
-  expect listed.written() == start.position_after(time)
+  listed = parse_position(start.position_after(time).written())
+  expect listed == start.position_after(time)
   expect listed.is_reached(start, time) and listed.is_reached(start, other) == (other == time)
 }
 

@@ -2,7 +2,7 @@
 import server/store
 import ./bars { Count, Position, Span }
 import ./beats { Length, Ticks }
-import ./refusal { Refusal }
+import ./refusal { Misstep, Refusal }
 import ./steps { TimedStep }
 import ./weight { Foot, Stance }
 
@@ -101,19 +101,21 @@ pub fn Phrase.push(edit self, move: Move) {
   }
 
   // A step is refused for her stance exactly when its foot doesn't bear what it needs.
-  claim (fails Refusal(:misstep(_, _, _, _)))
+  claim (fails Refusal(:misstep(_, none)))
     == (move is :dance(foot, timed)
       and not timed.step.footwork.needs.has(weight.load_on(foot, old @last_stance())))
 
   // Otherwise it's accepted, if the phrase has room for it.
-  claim if not (fails Refusal(:misstep(_, _, _, _))) {
+  claim if not (fails Refusal(:misstep(_, none))) {
     succeeds == is_within_limits(old @length() + move.length(), old @notes() + move.note_count())
   }
 
   stance = @last_stance()
   leaves = match move {
-    :dance(foot, timed) => timed.step.footwork.stance_after(foot, stance)
-      else fail Refusal.misstep(foot, timed.step.name, timed.step.footwork.needs, stance)
+    :dance(foot, timed) => timed.step.footwork.stance_after(foot, stance) else {
+      misstep = Misstep { foot, step: timed.step.name, needs: timed.step.footwork.needs, stance }
+      fail Refusal.misstep(misstep, at: none)
+    }
     :rest(_) => stance
   }
 
@@ -255,9 +257,8 @@ fn Phrase.spliced(self, first: Size, end: Size, moves: [Move]) -> Phrase {
     invariant edited.moves() == wanted[..first + moves.size + i]
 
     proof next_move_fits(edited, wanted)
-    edited.push(entry.move) catch :misstep(foot, step, needs, stance) {
-      position = @first_count.position_after(entry.starts())
-      fail Refusal.later_misstep(position, foot, step, needs, stance)
+    edited.push(entry.move) catch :misstep(misstep, _) {
+      fail Refusal.misstep(misstep, at: @first_count.position_after(entry.starts()))
     }
   }
 

@@ -28,7 +28,10 @@ test "a step begins from the stance that the last one left, through a rest or an
   phrase.push(:dance(:right, timed("step free -> standing step:1/3")))
   phrase.push(:rest(beats.beat))
   expect phrase.length() == 2 * beats.beat
-  expect phrase.push(:dance(:right, shuffle)) fails :misstep(:right, "shuffle", _, :right)
+  expect phrase.push(:dance(:right, shuffle)) fails :misstep(
+    Misstep { foot: :right, step: "shuffle", stance: :right, .. },
+    none,
+  )
 
   for _ in 0..2 { _ = phrase.pop() }
   phrase.push(:dance(:right, shuffle))
@@ -70,11 +73,19 @@ test "later moves follow straight on, from the stance that they now meet" {
   expect phrase == standing_on(:left)
 }
 
+const count_3 = 2 * beats.beat
+
 test "a change is refused if it leaves a new move or a later one on the wrong foot" {
   original = phrase_of([step_onto(:right), rest_for("1"), step_onto(:left), step_onto(:right)])
   var phrase = copy original
-  expect phrase.replace(span("1:1", "1:1"), [step_onto(:left)]) fails :misstep(:left, _, _, :left)
-  expect phrase.replace(span("1:1", "1:1"), []) fails :later_misstep("1:3", :left, "step", _, :left)
+  expect phrase.replace(span("1:1", "1:1"), [step_onto(:left)]) fails :misstep(
+    Misstep { foot: :left, stance: :left, .. },
+    none,
+  )
+  expect phrase.replace(span("1:1", "1:1"), []) fails :misstep(
+    Misstep { foot: :left, step: "step", stance: :left, .. },
+    some(Position { bar: "1", offset: count_3 }),
+  )
   expect phrase == original
 
   // The stance that she'd have between taking out and putting in doesn't matter.

@@ -7,6 +7,9 @@ import ./names { Name }
 import ./steps { Step }
 import ./weight { Foot, Load, Stance }
 
+// A step whose foot doesn't bear what it needs, in the stance that she'd have.
+pub data Misstep { foot: Foot, step: Name, needs: List<Load>, stance: Stance }
+
 pub type Refusal =
   | unknown_command
   | usage(form: Text)
@@ -22,8 +25,7 @@ pub type Refusal =
   | silent
   | outside_range(step: Name)
   | not_allowed(Step)
-  | misstep(foot: Foot, step: Name, needs: List<Load>, stance: Stance)
-  | later_misstep(position: Text, foot: Foot, step: Name, needs: List<Load>, stance: Stance)
+  | misstep(Misstep, at: Position?)  // It has a position if the move was already in the phrase.
   | not_ready(needed: Stance, stance: Stance)
   | no_such_step(Name)
   | no_such_phrase(Name)
@@ -63,10 +65,7 @@ pub fn Refusal.explain(self) -> Text {
     :silent => "silent: there has to be at least one sound"
     :outside_range(step) => "range: each of {step}'s own lengths has to be inside its range"
     :not_allowed(step) => "range: {step.name} {lengths_in_words(step)}"
-    :misstep(foot, step, needs, stance) =>
-      "stance: {foot.letter} {step} {misstep_in_words(foot, needs, stance)}"
-    :later_misstep(position, foot, step, needs, stance) =>
-      "stance: {foot.letter} {step} at {position} {misstep_in_words(foot, needs, stance)}"
+    :misstep(misstep, at) => "stance: {misstep_in_words(misstep, at)}"
     :not_ready(needed, stance) =>
       "stance: that phrase begins on {needed.label}, but you'd be standing on {stance.label}"
     :no_such_step(name) => "missing: you have no step called {name}"
@@ -98,9 +97,11 @@ fn lengths_in_words(step: Step) -> Text {
   "has {step.sounds.size.with_noun("sound", "sounds")}, and allows {allowed}"
 }
 
-fn misstep_in_words(foot: Foot, needs: [Load], stance: Stance) -> Text {
+fn misstep_in_words(misstep: Misstep, at: Position?) -> Text {
+  Misstep { foot, step, needs, stance } = misstep
+  place: Text = if at is some(position) { " at {position.written()}" } else { "" }
   wanted = needs.map(load => need_in_words(foot, load)).join(" or ")
-  "needs {wanted}, but you'd be standing on {stance.label}"
+  "{foot.letter} {step}{place} needs {wanted}, but you'd be standing on {stance.label}"
 }
 
 fn need_in_words(foot: Foot, load: Load) -> Text {

@@ -76,7 +76,7 @@ fn in_columns(rows: [List<Text>]) -> List<Text> {
 fn counted_row(entry: Entry, first_count: Count) -> List<Text> {
   sounds = counted_sounds(entry, first_count).map(((sound, count)) => "{sound}@{count.spoken()}")
   [
-    first_count.position_after(entry.starts()),
+    first_count.position_after(entry.starts()).written(),
     move_text(entry.move),
     sounds.join(" "),
     "on {entry.leaves.label}",
@@ -104,8 +104,8 @@ fn counted_sounds(entry: Entry, first_count: Count) -> List<(Name, Count)> {
 
 pub fn summary(name: Name, phrase: Phrase) -> Text {
   count = phrase.first_count
-  beginning = "{count.position_after(0)} on {phrase.first_stance.label}"
-  ending = "{count.position_after(phrase.length())} on {phrase.last_stance().label}"
+  beginning = "{count.position_after(0).written()} on {phrase.first_stance.label}"
+  ending = "{count.position_after(phrase.length()).written()} on {phrase.last_stance().label}"
   "{name}: {beats.in_words(phrase.length())} in {count.meter}, from {beginning} to {ending}"
 }
 

@@ -139,7 +139,7 @@ fn undo(name: Name) -> Text {
   notebook.change(book => {
     edit recorded = book.phrase_to_edit(name)
     last = recorded.pop() else fail Refusal.nothing_to_undo
-    ok(sheet.progress(name, recorded), ["took back {taken_move_text(book, last)}"])
+    ok(sheet.progress(name, recorded), ["took back {sheet.move_text(last, book.is_old(last))}"])
   })
 }
 
@@ -148,18 +148,10 @@ fn replace_moves(name: Name, span: Span, cues: [Cue]) -> Text {
     moves = cues.map(cue => look_up(book, cue))
     cut = book.replace_moves(name, span, moves)
     phrase = book.phrase(name)
-    taken_out = "took out {cut.moves.map(move => taken_move_text(book, move)).join(" ")}"
+    taken_out =
+      "took out {cut.moves.map(move => sheet.move_text(move, book.is_old(move))).join(" ")}"
     ok(sheet.progress(name, phrase), [taken_out] + sheet.counted_moves(phrase, cut.first))
   })
-}
-
-// She may enter a move again from this, so it's marked if that could give it other timing.
-fn taken_move_text(book: Notebook, move: Move) -> Text {
-  if move is :dance(foot, timed) and book.has_retimed(timed.step) {
-    return "{sheet.dance_with_lengths(foot, timed)} (old)"
-  }
-
-  sheet.move_text(move)
 }
 
 // ## Bridging

@@ -115,9 +115,11 @@ pub fn Notebook.step(self, name: Name) -> Step {
   @steps.get(name) else fail Refusal.no_such_step(name)
 }
 
-// Whether the step that has this one's name now has other timing. A forgotten step has none.
-pub fn Notebook.has_retimed(self, step: Step) -> Bool {
-  @steps.read(step.name, now => now.rhythm != step.rhythm) else false
+// A move is old if its step has since been redefined with other timing. Forgetting the step doesn't
+// make it so.
+pub fn Notebook.is_old(self, move: Move) -> Bool {
+  :dance(_, timed) = move else return false
+  @steps.read(timed.step.name, now => now.rhythm != timed.step.rhythm) else false
 }
 
 // ## Phrases

@@ -4,7 +4,7 @@ import ./beats
 import ./names { Name }
 import ./phrases { Entry, Move, Phrase, sounds_of }
 import ./steps { Step, TimedStep }
-import ./weight { Foot, Footwork, Load }
+import ./weight { Footwork, Load }
 
 const max_column_width = 80
 
@@ -35,19 +35,22 @@ fn footwork_text(footwork: Footwork) -> Text {
   "{needs} -> {footwork.leaves?.name else "same"}"
 }
 
-pub fn move_text(move: Move) -> Text {
+// Writes a move as she would enter it. An old move could get other timing if she did, so it's
+// marked, and has its lengths even if they were its step's own.
+pub fn move_text(move: Move, is_old: Bool = false) -> Text {
   match move {
+    :dance(foot, timed) if is_old => "{foot.letter} {timed.step.name}:{lengths_text(timed)} (old)"
     :dance(foot, timed) if timed.rhythm() == timed.step.rhythm => "{foot.letter} {timed.step.name}"
-    :dance(foot, timed) => dance_with_lengths(foot, timed)
+    :dance(foot, timed) => "{foot.letter} {timed.step.name}:{lengths_text(timed)}"
     :rest(length) => "rest {beats.fraction(length)}"
   }
 }
 
 // Writes one length if they're all equal, and otherwise each.
-pub fn dance_with_lengths(foot: Foot, timed: TimedStep) -> Text {
+fn lengths_text(timed: TimedStep) -> Text {
   lengths = timed.rhythm().lengths()
   written = if lengths.all(length => length == lengths[0]) { lengths[..1] } else { lengths[..] }
-  "{foot.letter} {timed.step.name}:{written.map(beats.fraction).join(",")}"
+  written.map(beats.fraction).join(",")
 }
 
 // Writes a phrase's moves as she would enter them.

@@ -10,7 +10,7 @@ const max_column_width = 80
 
 // A reply is any number of indented lines, and then one that begins with OK.
 pub fn ok(summary: Str, details: [Text] = []) -> Text {
-  details.map(line => "  {line}\n").join("") + "OK {summary}"
+  if details.is_empty() { "OK {summary}" } else { "  {details.join("\n  ")}\nOK {summary}" }
 }
 
 // Writes a step as `define` reads it.
@@ -107,9 +107,12 @@ fn counted_sounds(entry: Entry, first_count: Count) -> List<(Name, Count)> {
 
 pub fn summary(name: Name, phrase: Phrase) -> Text {
   count = phrase.first_count
-  beginning = "{count.position_after(0).written()} on {phrase.first_stance.label}"
-  ending = "{count.position_after(phrase.length()).written()} on {phrase.last_stance().label}"
-  "{name}: {beats.in_words(phrase.length())} in {count.meter}, from {beginning} to {ending}"
+  length = beats.in_words(phrase.length())
+  start = count.position_after(0).written()
+  end = count.position_after(phrase.length()).written()
+  from = phrase.first_stance.label
+  to = phrase.last_stance().label
+  "{name}: {length} in {count.meter}, from {start} on {from} to {end} on {to}"
 }
 
 // Says where she is now, and how much of the bar she has left to fill.

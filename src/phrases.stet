@@ -1,4 +1,6 @@
 // A phrase is a run of steps and rests that can be danced. Other modules can't write its fields.
+part proofs/phrases
+
 import server/store
 import ./bars { Count, Position, Span }
 import ./beats { Length, Ticks }
@@ -22,14 +24,6 @@ fn Move.note_count(self) -> Size {
   match self {
     :dance(_, timed) => timed.step.sounds.size
     :rest(_) => 1
-  }
-}
-
-// The time of each sound of a move that ends at this time.
-pub spec fn sounds_of(move: Move, ends: Int) -> [Int] {
-  match move {
-    :dance(_, timed) => timed.rhythm().onsets.map(onset => ends - timed.rhythm().length + onset)
-    :rest(_) => []
   }
 }
 
@@ -76,22 +70,7 @@ pub fn Phrase.last_count(self) -> Count {
   @first_count.advance(@length()).1
 }
 
-pub proof fn a_phrase_lasts_the_sum_of_its_moves(phrase: Phrase) {
-  claim phrase.length() == phrase.entries.sum(entry => entry.move.length())
-
-  prove every i, entry in phrase.entries {
-    entry.ends == phrase.entries[..i + 1].sum(earlier => earlier.move.length())
-  }
-}
-
-pub spec fn Phrase.moves(self) -> [Move] { @entries.map(entry => entry.move) }
-
-// The number of sounds and rests.
-pub spec fn Phrase.notes(self) -> Int { @entries.sum(entry => entry.move.note_count()) }
-
-spec fn is_within_limits(length: Int, notes: Int) -> Bool {
-  length <= 5_000 * beats.beat and notes <= 5_000
-}
+// ## Adding and taking back moves
 
 pub fn Phrase.push(edit self, move: Move) {
   claim @first_stance == old @first_stance and @first_count == old @first_count
@@ -167,34 +146,10 @@ pub fn Phrase.append(edit self, next: Phrase) {
   }
 }
 
-pub proof fn ends_in_order(phrase: Phrase, earlier: Size, later: Size) {
-  require earlier <= later < phrase.entries.size
-  claim phrase.entries[earlier].ends <= phrase.entries[later].ends
-
-  if earlier < later { ends_in_order(phrase, earlier, later - 1) }
-}
-
 // ## Changing the middle
 
 // The moves that were taken out of a phrase, and the index that the first of them had.
 pub data Cut { first: Size, moves: List<Move> }
-
-// The cut has just the moves from the span's first position to its last. The new moves stand in
-// their place, and all the others are as they were.
-pub spec fn is_replacement(
-  before: Phrase,
-  after: Phrase,
-  span: Span,
-  moves: [Move],
-  cut: Cut,
-) -> Bool {
-  end = cut.first + cut.moves.size
-  cut.first < end <= before.entries.size
-    and span.first.is_reached(before.first_count, before.entries[cut.first].starts())
-    and span.last.is_reached(before.first_count, before.entries[end - 1].starts())
-    and cut.moves == before.moves()[cut.first..end]
-    and after.moves() == before.moves()[..cut.first] + moves + before.moves()[end..]
-}
 
 // Puts these moves, if there are any, in place of those in the span.
 pub fn Phrase.replace(edit self, span: Span, moves: [Move]) -> Cut {
@@ -265,42 +220,6 @@ fn Phrase.spliced(self, first: Size, end: Size, moves: [Move]) -> Phrase {
   edited
 }
 
-spec fn Phrase.is_made_of(self, stance: Stance, moves: [Move]) -> Bool {
-  @first_stance == stance and @moves() == moves and is_within_limits(@length(), @notes())
-}
-
-proof fn no_two_moves_begin_together(phrase: Phrase) {
-  claim every later in 0..phrase.entries.size {
-    every earlier in 0..later {
-      phrase.entries[earlier].starts() < phrase.entries[later].starts()
-    }
-  }
-}
-
-proof fn next_move_fits(begun: Phrase, moves: [Move]) {
-  require begun.entries.size < moves.size and begun.moves() == moves[..begun.entries.size]
-
-  spec next = moves[begun.entries.size]
-  claim every finished: Phrase {
-    if finished.is_made_of(begun.first_stance, moves) {
-      is_within_limits(begun.length() + next.length(), begun.notes() + next.note_count())
-        and if next is :dance(foot, timed) {
-          timed.step.footwork.needs.has(weight.load_on(foot, begun.last_stance()))
-        }
-    }
-  } by {
-    same_moves_give_the_same_entries(begun, finished, begun.entries.size)
-  }
-}
-
-proof fn same_moves_give_the_same_entries(one: Phrase, other: Phrase, size: Size) {
-  require size <= one.entries.size and size <= other.entries.size
-  require one.first_stance == other.first_stance and one.moves()[..size] == other.moves()[..size]
-  claim one.entries[..size] == other.entries[..size]
-
-  if size > 0 { same_moves_give_the_same_entries(one, other, size - 1) }
-}
-
 // ## Mirroring
 
 pub fn Phrase.mirrored(self) -> Phrase {
@@ -325,14 +244,53 @@ fn Entry.mirrored(self) -> Entry {
   Entry { move, leaves: @leaves.mirrored(), ends: @ends }
 }
 
+// ## The terms that the claims use
+
+// These never run. They're written apart from the code above, so that one slip can't change both.
+
+pub spec fn Phrase.moves(self) -> [Move] { @entries.map(entry => entry.move) }
+
+// The number of sounds and rests.
+pub spec fn Phrase.notes(self) -> Int { @entries.sum(entry => entry.move.note_count()) }
+
+spec fn is_within_limits(length: Int, notes: Int) -> Bool {
+  length <= 5_000 * beats.beat and notes <= 5_000
+}
+
+// Whether it has just these moves from this stance, and is within the limits.
+spec fn Phrase.is_made_of(self, stance: Stance, moves: [Move]) -> Bool {
+  @first_stance == stance and @moves() == moves and is_within_limits(@length(), @notes())
+}
+
+// The time of each sound of a move that ends at this time.
+pub spec fn sounds_of(move: Move, ends: Int) -> [Int] {
+  match move {
+    :dance(_, timed) => timed.rhythm().onsets.map(onset => ends - timed.rhythm().length + onset)
+    :rest(_) => []
+  }
+}
+
+// The cut has just the moves from the span's first position to its last. The new moves stand in
+// their place, and all the others are as they were.
+pub spec fn is_replacement(
+  before: Phrase,
+  after: Phrase,
+  span: Span,
+  moves: [Move],
+  cut: Cut,
+) -> Bool {
+  end = cut.first + cut.moves.size
+  cut.first < end <= before.entries.size
+    and span.first.is_reached(before.first_count, before.entries[cut.first].starts())
+    and span.last.is_reached(before.first_count, before.entries[end - 1].starts())
+    and cut.moves == before.moves()[cut.first..end]
+    and after.moves() == before.moves()[..cut.first] + moves + before.moves()[end..]
+}
+
 spec fn is_on_other_foot(image: Move, original: Move) -> Bool {
   match original {
     :dance(foot, timed) =>
       image is :dance(new_foot, new_timed) and new_foot != foot and new_timed == timed
     :rest(_) => image == original
   }
-}
-
-pub proof fn mirroring_twice_gives_the_original(phrase: Phrase) {
-  claim phrase.mirrored().mirrored() == phrase
 }

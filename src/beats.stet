@@ -6,6 +6,7 @@ import ./refusal { Refusal }
 pub const beat = 577_614_211_574_400
 
 // That's over half an hour of dancing, and the sum of three such lengths still fits in an Int.
+// Claims here and in other modules spell out 5,000, so that a slip in this constant fails a proof.
 pub const max_beats = 5_000
 
 pub type Ticks = Int where 0 <= it <= max_beats * beat

@@ -247,7 +247,7 @@ data Search { gap: Gap, vocabulary: [Step], deadlines: Deadlines, limit: Size }
 fn Search.complete(self, begun: Phrase, sound: Size, steps: Size, edit found: List<Phrase>) {
   proved require sound <= @gap.rhythm.onsets.size and steps <= @gap.rhythm.onsets.size
   proved require @deadlines.is_sized_for(@gap)
-  proved require begun.length() <= @gap.rhythm.length and begun.notes() <= 2 * sound
+  proved require begun.length() <= @gap.rhythm.length and begun.sounds_and_rests() <= 2 * sound
   proved require begun.first_count == @gap.count and begun.first_stance == @gap.from
   proved require heard(begun.entries) == @gap.rhythm.onsets[..sound]
   proved require uses_only(begun, @vocabulary) and is_unsettled(begun)
@@ -307,7 +307,10 @@ fn Search.complete(self, begun: Phrase, sound: Size, steps: Size, edit found: Li
 
 // Settles the phrase's last sound, whose room ends at this time, and rests for any that's left.
 fn continued_until(phrase: Phrase, time: Ticks) -> Phrase {
-  proved require is_unsettled(phrase) and phrase.length() <= time and phrase.notes() < 5_000
+  // It needs room for one rest, under the limit that the claims on `Phrase.push` spell out.
+  proved require is_unsettled(phrase)
+    and phrase.length() <= time
+    and phrase.sounds_and_rests() < 5_000
   claim terminates
   claim never panics
   claim result.first_count == phrase.first_count and result.first_stance == phrase.first_stance
@@ -317,7 +320,8 @@ fn continued_until(phrase: Phrase, time: Ticks) -> Phrase {
     if uses_only(phrase, vocabulary) { uses_only(result, vocabulary) }
   }
 
-  claim result.notes() <= phrase.notes() + 1 and rests_only_when_needed(result.entries)
+  claim result.sounds_and_rests() <= phrase.sounds_and_rests() + 1
+    and rests_only_when_needed(result.entries)
 
   var earlier = phrase
   some(:dance(foot, timed)) = earlier.pop() else return rested_until(phrase, time)

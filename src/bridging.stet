@@ -11,6 +11,7 @@ import ./sheet { ok }
 import ./steps { Step }
 import ./weight { Stance }
 
+// The claim on `try_rhythm` spells out 50, so that a slip in this constant fails its proof.
 const max_offers = 50
 const page_size = 5
 

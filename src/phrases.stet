@@ -8,7 +8,9 @@ import ./refusal { Misstep, Refusal }
 import ./steps { TimedStep }
 import ./weight { Foot, Stance }
 
-const max_notes = 5_000
+// `is_within_limits` spells out this and the limit on beats, so that a slip in either constant
+// fails a proof.
+const max_sounds_and_rests = 5_000
 
 // A move has its own copy of its step, so that redefining the step can't break a phrase.
 pub type Move = dance(foot: Foot, timed: TimedStep) | rest(Length)
@@ -20,7 +22,7 @@ pub fn Move.length(self) -> Ticks {
   }
 }
 
-fn Move.note_count(self) -> Size {
+fn Move.sounds_and_rests(self) -> Size {
   match self {
     :dance(_, timed) => timed.step.sounds.size
     :rest(_) => 1
@@ -86,7 +88,10 @@ pub fn Phrase.push(edit self, move: Move) {
 
   // Otherwise it's accepted, if the phrase has room for it.
   claim if not (fails Refusal(:misstep(_, none))) {
-    succeeds == is_within_limits(old @length() + move.length(), old @notes() + move.note_count())
+    succeeds == is_within_limits(
+      old @length() + move.length(),
+      old @sounds_and_rests() + move.sounds_and_rests(),
+    )
   }
 
   stance = @last_stance()
@@ -99,8 +104,9 @@ pub fn Phrase.push(edit self, move: Move) {
   }
 
   ends = beats.add(@length(), move.length())
-  if @entries.sum(entry => entry.move.note_count()) + move.note_count() > max_notes {
-    fail Refusal.over_limit(max_notes, "sounds and rests in a phrase")
+  so_far = @entries.sum(entry => entry.move.sounds_and_rests())
+  if so_far + move.sounds_and_rests() > max_sounds_and_rests {
+    fail Refusal.over_limit(max_sounds_and_rests, "sounds and rests in a phrase")
   }
 
   @entries.push(Entry { move, leaves, ends })
@@ -127,7 +133,10 @@ pub fn Phrase.append(edit self, next: Phrase) {
   // She has to be in the stance that it begins from, and then it's accepted if there's room.
   claim if succeeds { old @last_stance() == next.first_stance }
   claim if old @last_stance() == next.first_stance
-      and is_within_limits(old @length() + next.length(), old @notes() + next.notes()) {
+      and is_within_limits(
+        old @length() + next.length(),
+        old @sounds_and_rests() + next.sounds_and_rests(),
+      ) {
     succeeds
   }
 
@@ -139,7 +148,8 @@ pub fn Phrase.append(edit self, next: Phrase) {
     invariant @moves() == old @moves() + next.moves()[..i]
     invariant @last_stance() == if i == 0 { next.first_stance } else { next.entries[i - 1].leaves }
     invariant @length() == old @length() + if i == 0 { 0 } else { next.entries[i - 1].ends }
-    invariant @notes() == old @notes() + next.entries[..i].sum(added => added.move.note_count())
+    invariant @sounds_and_rests()
+      == old @sounds_and_rests() + next.entries[..i].sum(added => added.move.sounds_and_rests())
 
     proof ends_in_order(next, i, next.entries.size - 1)
     @push(entry.move)
@@ -246,20 +256,21 @@ fn Entry.mirrored(self) -> Entry {
 
 // ## The terms that the claims use
 
-// These never run. They're written apart from the code above, so that one slip can't change both.
+// These never run. Keep them separate from the code above, or one slip would change both.
 
 pub spec fn Phrase.moves(self) -> [Move] { @entries.map(entry => entry.move) }
 
-// The number of sounds and rests.
-pub spec fn Phrase.notes(self) -> Int { @entries.sum(entry => entry.move.note_count()) }
+pub spec fn Phrase.sounds_and_rests(self) -> Int {
+  @entries.sum(entry => entry.move.sounds_and_rests())
+}
 
-spec fn is_within_limits(length: Int, notes: Int) -> Bool {
-  length <= 5_000 * beats.beat and notes <= 5_000
+spec fn is_within_limits(length: Int, sounds_and_rests: Int) -> Bool {
+  length <= 5_000 * beats.beat and sounds_and_rests <= 5_000
 }
 
 // Whether it has just these moves from this stance, and is within the limits.
 spec fn Phrase.is_made_of(self, stance: Stance, moves: [Move]) -> Bool {
-  @first_stance == stance and @moves() == moves and is_within_limits(@length(), @notes())
+  @first_stance == stance and @moves() == moves and is_within_limits(@length(), @sounds_and_rests())
 }
 
 // The time of each sound of a move that ends at this time.

@@ -4,6 +4,7 @@ import server/store
 import ./beats { Length, Ticks }
 import ./refusal { Refusal }
 
+// The functions' claims spell out 64, and 5,000 beats, so that a slip in a constant fails a proof.
 const max_sounds = 64
 
 pub data Note { length: Length, is_rest: Bool }

@@ -100,7 +100,8 @@ pub fn Step.timed(self, given: [Length]) -> TimedStep {
     == not ((given.size <= 1 or given.size == @sounds.size)
       and every sound, length in meant { @may_last(sound, length) })
 
-  // Otherwise it's accepted, unless it's too long for any phrase.
+  // Otherwise it's accepted, unless it's too long for any phrase. The limit is spelled out so that
+  // it doesn't come from the code that it checks.
   claim if fails and not (fails Refusal(:not_allowed(_))) {
     @rhythm.onsets[0] + meant.sum() > 5_000 * beats.beat
   }

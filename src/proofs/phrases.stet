@@ -46,7 +46,10 @@ proof fn next_move_fits(begun: Phrase, moves: [Move]) {
   spec next = moves[begun.entries.size]
   claim every finished: Phrase {
     if finished.is_made_of(begun.first_stance, moves) {
-      is_within_limits(begun.length() + next.length(), begun.notes() + next.note_count())
+      is_within_limits(
+        begun.length() + next.length(),
+        begun.sounds_and_rests() + next.sounds_and_rests(),
+      )
         and if next is :dance(foot, timed) {
           timed.step.footwork.needs.has(weight.load_on(foot, begun.last_stance()))
         }

@@ -1,6 +1,7 @@
 // A plain notebook, written from README.md and NOTES.md, for comparison.tests to compare the server
 // with. It shares no code with the server. Time is in sixtieths of a beat, and stances are L, R or
 // both.
+import ./model_commands { Cue, Edit, number, Refused }
 
 // `right_foot` is where it leaves her from L, from R and from both, with - where it can't be
 // danced.
@@ -59,13 +60,15 @@ pub const patterns: List<Pattern> = [
   },
 ]
 
-type Move = dance(foot: Text, name: Text, pattern: Pattern, lengths: List<Int>) | rest(Text)
+fn pattern_for(text: Str) -> Pattern {
+  patterns.first_where(pattern => pattern.text == text) else panic("that isn't a pattern")
+}
+
+type Move = dance(foot: Text, name: Text, pattern: Pattern, lengths: List<Int>) | rest(Int)
 
 data Phrase { meter: Int, offset: Int, stance: Text, moves: List<Move> = [] }
 
 type Mode = browsing | recording(Text) | bridging(from: Text, to: Text, first_offer: Phrase?)
-
-pub data Refused { code: Text }
 
 pub type Model {
   steps: Map<Text, Pattern> = Map(),
@@ -102,11 +105,8 @@ fn mirror(move: Move) -> Move {
   :dance(other_side(foot), name, pattern, lengths)
 }
 
-fn number(word: Str) -> Int { word.to_int() else panic("that isn't a number") }
-
-fn sixtieths(beats: Str) -> Int {
-  (above, below) = beats.cut('/')
-  60 * number(above) / number(below else "1")
+fn Phrase.mirrored(self) -> Phrase {
+  Phrase { ..self, stance: other_side(@stance), moves: @moves.map(mirror) }
 }
 
 fn Pattern.own_lengths(self) -> List<Int> {
@@ -117,7 +117,7 @@ fn Pattern.own_lengths(self) -> List<Int> {
 fn length(move: Move) -> Int {
   match move {
     :dance(_, _, pattern, lengths) => pattern.sounds[0].1 + lengths.sum()
-    :rest(beats) => sixtieths(beats)
+    :rest(time) => time
   }
 }
 
@@ -180,11 +180,10 @@ fn Phrase.time_at(self, position: Str) -> Int {
 }
 
 // The first and last of the moves that a cut or a replacement names.
-fn Phrase.named_by(self, words: [Str]) -> (Int, Int) {
-  first = @time_at(words[1])
-  last = if words is [_, _, "to", position, ..] { @time_at(position) } else { first }
-  if last < first { fail Refused { code: "syntax" } }
-  (@move_at(first), @move_at(last))
+fn Phrase.named_by(self, first: Str, last: Str) -> (Int, Int) {
+  (from, to) = (@time_at(first), @time_at(last))
+  if to < from { fail Refused { code: "syntax" } }
+  (@move_at(from), @move_at(to))
 }
 
 fn Phrase.move_at(self, time: Int) -> Int {
@@ -202,112 +201,109 @@ fn Model.save_new(edit self, name: Str, phrase: Phrase) {
   @phrases[name] = phrase
 }
 
-fn Model.read_moves(self, words: [Str]) -> List<Move> {
-  words.chunks(2)
-    .map(pair => if pair[0] == "rest" { Move.rest(pair[1]) } else { @read_dance(pair[0], pair[1]) })
+fn Model.mode(self, on: Str) -> Mode { @modes.get(on) else Mode.browsing }
+
+fn Model.look_up(self, cue: Cue) -> Move {
+  match cue {
+    :dance(foot, name, given) => {
+      pattern = @steps.get(name) else fail Refused { code: "missing" }
+      :dance(foot, name, pattern, pattern.lengths_for(given))
+    }
+    :rest(time) => :rest(time)
+  }
 }
 
-fn Model.read_dance(self, foot: Str, word: Str) -> Move {
-  (name, given) = word.cut(':')
-  pattern = @steps.get(name) else fail Refused { code: "missing" }
-  own = pattern.own_lengths()
-  var lengths = given?.split(',').map(sixtieths) else own
+fn Pattern.lengths_for(self, given: List<Int>?) -> List<Int> {
+  own = @own_lengths()
+  var lengths = given else own
   if lengths.size == 1 { lengths = List.filled(own.size, lengths[0]) }
-  is_allowed = match pattern.range {
+  is_allowed = match @range {
     some((low, high)) => lengths.size == own.size and lengths.all(time => low <= time <= high)
     none => lengths == own
   }
 
   if not is_allowed { fail Refused { code: "range" } }
-  :dance(foot, name, pattern, lengths)
+  lengths
 }
 
-// Returns the model after this line, so a refused line can't change anything. The model has no
-// search, and takes the first offer for a rhythm from the server's reply.
+// Returns the model after this line, so a refused line can't change anything. `reply` is the
+// server's.
 pub fn Model.after(self, line: Str, on: Str, reply: Str) -> Model {
   var next = copy self
-  mode = @modes.get(on) else Mode.browsing
-  words = line.words().list()
-  match words {
-    ["define", name, ..] => next.steps[name] = patterns.first_where(
-      pattern => line.ends_with(pattern.text)
-    ) else panic("that isn't a pattern")
-    ["forget", name] => _ = next.steps.swap_remove(name) else fail Refused { code: "missing" }
-    ["erase", name] => _ = next.phrases.swap_remove(name) else fail Refused { code: "missing" }
-    ["mirror", name, "as", image] => {
-      phrase = @phrase(name)
-      next.save_new(image, Phrase {
-        ..phrase,
-        stance: other_side(phrase.stance),
-        moves: phrase.moves.map(mirror),
-      })
-    }
-    ["record", name, stance, "in", meter, "from", count] => {
-      offset = 60 * (number(count.trim_suffix("&")) - 1) + if count.ends_with("&") { 30 } else { 0 }
-      if offset >= 60 * number(meter) { fail Refused { code: "syntax" } }
-      next.save_new(name, Phrase { meter: number(meter), offset, stance })
+  match model_commands.parse(line) {
+    :define(name, text) => next.steps[name] = pattern_for(text)
+    :forget(name) => _ = next.steps.swap_remove(name) else fail Refused { code: "missing" }
+    :record(name, stance, meter, offset) => {
+      next.save_new(name, Phrase { meter, offset, stance })
       next.modes[on] = :recording(name)
     }
-    ["record", name] if name != "?" => {
+    :resume(name) => {
       _ = @phrase(name)
       next.modes[on] = :recording(name)
     }
-    ["bridge", from, "to", to] => {
+    :change(change) => {
+      :recording(name) = @mode(on) else fail Refused { code: "mode" }
+      next.phrases[name] = @edited(name, change)
+    }
+    :done => next.modes[on] = :browsing
+    :mirror(name, image) => next.save_new(image, @phrase(name).mirrored())
+    :erase(name) => _ = next.phrases.swap_remove(name) else fail Refused { code: "missing" }
+    :bridge(from, to) => {
       _ = (@phrase(from), @phrase(to))
       next.modes[on] = :bridging(from, to, none)
     }
-    ["oops" | "recrod" | "records" | "brigde" | "rythm", ..] => fail Refused { code: "unknown" }
-    [_, "?"] | ["record" | "bridge" | "rhythm"] => fail Refused { code: "syntax" }
-    [_, "1/37"] => fail Refused { code: "inexact" }
-    ["done"] => next.modes[on] = :browsing
-    ["rhythm", ..] => {
-      :bridging(from, to, _) = mode else fail Refused { code: "mode" }
-      _ = (@phrase(from), @phrase(to))
-      var usable = copy self
-      for name in line.cut_text(" without ").1?.words().list() else [] {
-        if not @steps.has(name) { fail Refused { code: "missing" } }
-        _ = usable.steps.swap_remove(name)
-      }
-
-      offer = reply.lines()[0].strip_prefix("  1. ").map(moves => Phrase {
-        ..@phrase(from).sequel(),
-        moves: usable.read_moves(moves.words().list()),
-      })
-
-      next.modes[on] = :bridging(from, to, offer)
+    :rhythm(without) => {
+      :bridging(from, to, _) = @mode(on) else fail Refused { code: "mode" }
+      _ = @phrase(to)
+      next.modes[on] = :bridging(from, to, @first_offer(from, without, reply))
     }
-    ["keep", "1", "as", name] => next.save_new(name, @offer_to_keep(mode))
-    else => {
-      :recording(name) = mode else fail Refused { code: "mode" }
-      moves: List<Move> = match words[0] {
-        "undo" | "add" | "cut" => []
-        "replace" => @read_moves(line.cut_text(" with ").1?.words().list() else [])
-        else => @read_moves(words)
-      }
-
-      next.phrases[name] = @recorded(@phrase(name), words, moves)
-    }
+    :keep_first(name) => next.save_new(name, @offer_to_keep(@mode(on)))
   }
 
   next
 }
 
-fn Model.recorded(self, take phrase: Phrase, words: [Str], moves: [Move]) -> Phrase {
-  match words {
-    ["undo"] => _ = phrase.moves.pop() else fail Refused { code: "empty" }
-    ["add", name] => {
-      if @phrase(name).stance != phrase.last_stance() { fail Refused { code: "stance" } }
-      phrase.moves.append(@phrase(name).moves)
+// New moves are looked up before the phrase is.
+fn Model.edited(self, name: Str, change: Edit) -> Phrase {
+  moves: List<Move> = match change {
+    :enter(cues) => {
+      entered = cues.map(cue => @look_up(cue))
+      @phrase(name).moves + entered
     }
-    ["cut" | "replace", ..] => {
-      (first, last) = phrase.named_by(words)
-      phrase.moves = phrase.moves[..first] + moves + phrase.moves[last + 1..]
+    :add(other) => {
+      if @phrase(name).last_stance() != @phrase(other).stance { fail Refused { code: "stance" } }
+      @phrase(name).moves + @phrase(other).moves
     }
-    else => phrase.moves.extend(moves)
+    :undo => {
+      var kept = @phrase(name).moves
+      _ = kept.pop() else fail Refused { code: "empty" }
+      kept
+    }
+    :replace(first, last, cues) => {
+      entered = cues.map(cue => @look_up(cue))
+      before = @phrase(name)
+      (from, to) = before.named_by(first, last)
+      before.moves[..from] + entered + before.moves[to + 1..]
+    }
   }
 
+  phrase = Phrase { ..@phrase(name), moves }
   _ = phrase.last_stance()  // This fails if a step can't be danced.
   phrase
+}
+
+// The model has no search, so it takes the offer from the server's reply.
+fn Model.first_offer(self, from: Str, without: [Text], reply: Str) -> Phrase? {
+  empty = @phrase(from).sequel()
+  var usable = copy self
+  for name in without {
+    if not @steps.has(name) { fail Refused { code: "missing" } }
+    _ = usable.steps.swap_remove(name)
+  }
+
+  offered = try reply.lines()[0].strip_prefix("  1. ")
+  cues = model_commands.cues(offered.words().list())
+  Phrase { ..empty, moves: cues.map(cue => usable.look_up(cue)) }
 }
 
 fn Model.offer_to_keep(self, mode: Mode) -> Phrase {
@@ -326,7 +322,7 @@ fn Model.offer_to_keep(self, mode: Mode) -> Phrase {
 
 // A refused line leaves the notebook alone, but not always the mode of its own connection.
 pub fn Model.refuse(edit self, line: Str, on: Str) {
-  match (line.words().list()[0], @modes.get(on) else Mode.browsing) {
+  match (line.words().list()[0], @mode(on)) {
     ("record", :recording(_)) | ("bridge", :bridging(_, _, _)) => @modes[on] = :browsing
     ("rhythm", :bridging(from, to, _)) => @modes[on] = :bridging(from, to, none)
     else => {}
@@ -350,41 +346,40 @@ pub fn Model.positions(self, name: Str) -> List<Text> { @phrases.get(name)?.posi
 // Returns the reply to a line that was accepted, with single spaces, where `next` is the model
 // after it. For a rhythm it's just the notes on the entrance.
 pub fn Model.reply(self, line: Str, on: Str, next: Model) -> List<Text> {
-  words = line.words().list()
-  match (words[0], next.modes.get(on) else Mode.browsing) {
-    ("define", _) => ["OK {if @steps.has(words[1]) { "redefined" } else { "defined" }} {words[1]}"]
-    ("forget", _) => ["OK forgot {words[1]}"]
-    ("erase", _) => ["OK erased {words[1]}"]
-    ("mirror" | "keep", _) => next.shown(words[3])
-    ("done", _) => if @modes.get(on) is some(:recording(name)) and @phrases.has(name) {
+  match model_commands.parse(line) {
+    :define(name, _) => ["OK {if @steps.has(name) { "redefined" } else { "defined" }} {name}"]
+    :forget(name) => ["OK forgot {name}"]
+    :record(name, _, _, _) | :resume(name) => ["OK {name}: {next.phrase(name).progress()}"]
+    :change(change) => {
+      :recording(name) = @mode(on) else panic("that line should have been refused")
+      after = next.phrase(name)
+      @details(change, @phrase(name), after) + ["OK {name}: {after.progress()}"]
+    }
+    :done => if @mode(on) is :recording(name) and @phrases.has(name) {
       copy @shown(name).last_items(1)
     } else {
       ["OK done"]
     }
-    ("bridge", _) => introduction(words[1], @phrase(words[1]).sequel(), words[3], @phrase(words[3]))
-    (_, :bridging(_, to, offer)) => if offer is some(bridge) {
+    :mirror(_, name) | :keep_first(name) => next.shown(name)
+    :erase(name) => ["OK erased {name}"]
+    :bridge(from, to) => introduction(from, @phrase(from).sequel(), to, @phrase(to))
+    :rhythm(_) => {
+      :bridging(_, to, some(bridge)) = next.mode(on) else return []
       notes(to, @phrase(to), bridge.sequel())
-    } else {
-      []
     }
-    (command, :recording(name)) => {
-      phrase = next.phrase(name)
-      details: List<Text> = match command {
-        "record" => []
-        "add" => notes(words[1], @phrase(words[1]), @phrase(name).sequel())
-        "undo" => ["took back {@written_as_taken(@phrase(name).moves[phrase.moves.size])}"]
-        "cut" | "replace" => {
-          (first, last) = @phrase(name).named_by(words)
-          taken =
-            @phrase(name).moves[first..last + 1].map(move => @written_as_taken(move)).join(" ")
-          ["took out {taken}"] + phrase.rows()[first..]
-        }
-        else => copy phrase.rows()[@move_count(name)..]
-      }
+  }
+}
 
-      details + ["OK {name}: {phrase.progress()}"]
+fn Model.details(self, change: Edit, before: Phrase, after: Phrase) -> List<Text> {
+  match change {
+    :enter(_) => copy after.rows()[before.moves.size..]
+    :add(other) => notes(other, @phrase(other), before.sequel())
+    :undo => ["took back {@written_as_taken(before.moves[after.moves.size])}"]
+    :replace(first, last, _) => {
+      (from, to) = before.named_by(first, last)
+      taken = before.moves[from..to + 1].map(move => @written_as_taken(move)).join(" ")
+      ["took out {taken}"] + after.rows()[from..]
     }
-    (_, :browsing) => panic("that line should have been refused")
   }
 }
 
@@ -400,7 +395,7 @@ fn written(move: Move) -> Text {
   match move {
     :dance(foot, name, pattern, lengths) if lengths == pattern.own_lengths() => "{foot} {name}"
     :dance(foot, name, _, lengths) => "{foot} {name}:{written_lengths(lengths)}"
-    :rest(beats) => "rest {beats}"
+    :rest(time) => "rest {fraction(time)}"
   }
 }
 

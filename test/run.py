@@ -1,13 +1,19 @@
 #!/usr/bin/env python3
-"""Tries the built server at its largest sizes, with many clients, full memory and old data."""
+"""Tries the built server at its largest sizes, with many clients, full memory and old data.
+
+Each function that's marked `@check` runs in an empty folder of its own, so none relies on another.
+"""
 import contextlib
 import os
 import socket
 import subprocess
 import tarfile
+import tempfile
 import time
 from concurrent.futures import ThreadPoolExecutor
 
+HERE = os.path.dirname(os.path.abspath(__file__))
+PROGRAM = os.path.abspath(os.environ["PROGRAM"])
 PORT = int(os.environ["PORT"])
 SOUND = "s" * 40
 QUICKER = "1000000000001/577614211574400"
@@ -15,11 +21,36 @@ SLOWER = "1000000000003/577614211574400"
 OK_OR_FULL = ("OK", "ERR storage:")
 MEMORY_IS_FULL = "ERR storage: there isn't enough memory for that, so erase some phrases\n"
 
+CHECKS = []
+
+
+def check(*cases):
+    """Has the function run once with each case's arguments, or once with none."""
+
+    def register(function):
+        CHECKS.extend((function, case) for case in cases or [{}])
+        return function
+
+    return register
+
+
+def run_checks():
+    top = os.getcwd()
+    for function, case in CHECKS:
+        title = " ".join([function.__name__, *(f"{key}={value}" for key, value in case.items())])
+        print(f"{title}: begun", flush=True)
+        began = time.monotonic()
+        with tempfile.TemporaryDirectory(dir=top) as folder:
+            os.chdir(folder)
+            function(**case)
+        print(f"{title}: passed in {time.monotonic() - began:.1f} s", flush=True)
+
 
 @contextlib.contextmanager
-def running_server(data="data", **settings):
+def running_server(**settings):
+    """Runs the server on the folder `data`, and kills it afterward."""
     server = subprocess.Popen(
-        [os.environ["PROGRAM"], "--port", str(PORT), "--data", data],
+        [PROGRAM, "--port", str(PORT), "--data", "data"],
         stdout=subprocess.PIPE,
         env={**os.environ, **settings},
     )
@@ -29,6 +60,27 @@ def running_server(data="data", **settings):
     finally:
         server.kill()
         server.wait()
+
+
+def stop(server):
+    server.terminate()
+    assert server.wait(20) == 0
+
+
+@contextlib.contextmanager
+def running_and_then_reopened():
+    """Whatever the check leaves in the notebook has to be there after a kill and a restart."""
+
+    def listings():
+        client = Client()
+        return [client.say(line) for line in ["steps", "phrases", "show long"]]
+
+    with running_server():
+        yield
+        before = listings()
+    with running_server() as restarted:
+        assert listings() == before
+        stop(restarted)
 
 
 class Client:
@@ -58,6 +110,11 @@ class Client:
         return self.say(line, OK_OR_FULL)[-1].startswith("OK")
 
 
+# ## Odd input
+
+
+@check()
+@running_server()
 def a_web_page_runs_nothing():
     browser = Client()
     with contextlib.suppress(ConnectionError):
@@ -74,12 +131,16 @@ def piped(script):
     return [line for line in client.lines if not line.startswith("  ")]
 
 
+@check()
+@running_server()
 def a_file_with_no_final_newline():
     replies = piped("record sketch L\nrest 1\nrest 2")
     assert len(replies) == 3 and replies[2].startswith("ERR unfinished:"), replies
     Client().say("show sketch", "OK sketch: 1 beat ")
 
 
+@check()
+@running_server()
 def input_that_ends_anywhere():
     """Each line that was begun gets one reply, and no part of a line is run as if it were whole."""
     script = "rest 1/32\r\n \nrest 12\nundo\n"
@@ -93,8 +154,11 @@ def input_that_ends_anywhere():
         Client().say(f"show cut-{size}", f"OK cut-{size}: {length} beat")
 
 
-def largest_phrase():
-    client = Client()
+# ## The largest sizes
+
+
+def record_long_and_its_image(client):
+    """Records `long`, with the most moves that a phrase can have, and mirrors it as `image`."""
     client.say(f"define {SOUND} any -> same {SOUND}:30/31")
     client.say("record part L")
     client.say(f"R {SOUND} " * 125)
@@ -105,13 +169,25 @@ def largest_phrase():
     client.say("undo")
     client.say(f"L {SOUND}")
     client.say("mirror long as image")
-    assert client.say("mirror image as again")[:-1] == client.say("show long")[:-1]
-    client.say(f"forget {SOUND}")
+    client.say(f"forget {SOUND}")  # That leaves room for the most steps.
 
 
+@check()
+@running_and_then_reopened()
+def largest_phrase():
+    client = Client()
+    record_long_and_its_image(client)
+    listing = client.say("show long")
+    assert len(listing) == 5001
+    assert client.say("mirror image as again")[:-1] == listing[:-1]
+
+
+@check()
+@running_and_then_reopened()
 def largest_changes():
     """The most moves slide, the most that a line holds go in, and then all are taken out."""
     client = Client()
+    record_long_and_its_image(client)
     client.say("mirror image as changed")
     client.say("record changed")
     original = client.say("show long")
@@ -126,9 +202,12 @@ def largest_changes():
     assert client.say("show long") == original
 
 
+@check()
+@running_and_then_reopened()
 def largest_searches():
     """Every step fits everywhere: first with the most sounds, and then with the most choices."""
     client = Client()
+    record_long_and_its_image(client)
     client.say("bridge long to image")
     for sounds in [64, 1]:
         for i in range(1000):
@@ -140,9 +219,12 @@ def largest_searches():
     client.say("rhythm" + " 78" * 63 + " 86", "OK offers 1 to 5 of the shortest 50, filling 5000")
 
 
+@check()
+@running_and_then_reopened()
 def largest_searches_with_ranges():
     """Every step fits everywhere once it's retimed, and she leaves out as many as a line holds."""
     client = Client()
+    record_long_and_its_image(client)
     client.say("bridge long to image")
     rhythm = "rhythm" + " 1/3 2/3" * 32
     left_out = "".join(f" {i:040}" for i in range(190))
@@ -158,8 +240,13 @@ def largest_searches_with_ranges():
     client.say(f"R {0:040}:" + ",".join(["1"] * 4000), "ERR range")
 
 
+@check()
+@running_and_then_reopened()
 def many_clients_fill_the_notebook():
     client = Client()
+    record_long_and_its_image(client)
+    for i in range(1000):
+        client.say(f"define {i:040} any -> standing {SOUND}:1 range 1/4 to 5000")
     room = 10_000 - len(client.say("phrases")[:-1])
 
     def record_share(first):
@@ -170,8 +257,11 @@ def many_clients_fill_the_notebook():
     with ThreadPoolExecutor(20) as pool:
         list(pool.map(record_share, range(20)))
     client.say("record extra L", "ERR limit")
+    client.say("phrases", "OK 10,000 phrases")
 
 
+@check()
+@running_server(STET_MEMORY="64M")  # That's room for about one connection.
 def longest_listings():
     """They have the longest names and fractions, and the widest move among the most moves."""
     client = Client()
@@ -206,6 +296,9 @@ def longest_listings():
     assert taken_out.count(f"R {0:040}:30/31 (old)") == 4936
 
 
+# ## Full memory
+
+
 def copies_until_full(client, name):
     """Returns the names of the copies that fit, and the reply to the one that didn't."""
     copies = []
@@ -217,25 +310,27 @@ def copies_until_full(client, name):
         copies.append(copy)
 
 
-def a_long_phrase_fills_memory(fewest_copies):
-    client = Client()
-    client.say("define shuffle any -> same a:1/4")
-    client.say("record a L")
-    for _ in range(10):
-        client.say("R shuffle " * 490)
-    copies, refusal = copies_until_full(client, "a")
-    assert len(copies) >= fewest_copies, len(copies)
-    replies = [client.say(line, OK_OR_FULL)[-1] for line in ["rest 1", "undo", "cut 1:1"]]
-    assert MEMORY_IS_FULL in [refusal, *replies], (refusal, replies)
-    replies = client.paste(["record tiny L", "rest 1", "record a", "rest 1"])
-    assert all(reply.startswith(OK_OR_FULL + ("ERR mode:",)) for reply in replies), replies
-    for name in copies:
-        client.say(f"erase {name}")
-    client.say("record a")
-    client.say("rest 1")
+@check(dict(memory="64M", fewest_copies=22), dict(memory="100M", fewest_copies=38))
+def a_long_phrase_fills_memory(memory, fewest_copies):
+    with running_server(STET_MEMORY=memory):
+        client = Client()
+        client.say("define shuffle any -> same a:1/4")
+        client.say("record a L")
+        for _ in range(10):
+            client.say("R shuffle " * 490)
+        copies, refusal = copies_until_full(client, "a")
+        assert len(copies) >= fewest_copies, len(copies)
+        replies = [client.say(line, OK_OR_FULL)[-1] for line in ["rest 1", "undo", "cut 1:1"]]
+        assert MEMORY_IS_FULL in [refusal, *replies], (refusal, replies)
+        replies = client.paste(["record tiny L", "rest 1", "record a", "rest 1"])
+        assert all(reply.startswith((*OK_OR_FULL, "ERR mode:")) for reply in replies), replies
+        for name in copies:
+            client.say(f"erase {name}")
+        client.say("record a")
+        client.say("rest 1")
 
 
-def every_command_as_memory_fills(client, sounds, moves):
+def try_every_command_as_memory_fills(client, sounds, moves):
     """Ever smaller phrases fill memory to the brim, and each command is tried at its largest.
 
     Returns the phrases that took up the room, and the others' lengths by the replies that she got.
@@ -275,7 +370,7 @@ def every_command_as_memory_fills(client, sounds, moves):
     return fillers, beats
 
 
-def erasing_makes_room(client, fillers, beats):
+def erase_to_make_room(client, fillers, beats):
     """What's left is just what got OK."""
     client.say("phrases")  # She has to be able to see what she could erase.
     for name in reversed(fillers):
@@ -286,6 +381,29 @@ def erasing_makes_room(client, fillers, beats):
     client.say("mirror large as again")
 
 
+@check()
+@running_server(STET_MEMORY="64M")
+def erasing_makes_room_when_memory_is_full():
+    client = Client()
+    fillers, beats = try_every_command_as_memory_fills(client, sounds=1, moves=4900)
+    erase_to_make_room(client, fillers, beats)
+
+
+@check(
+    dict(memory="64M", sounds=1, moves=4900),
+    dict(memory="64M", sounds=32, moves=150),
+    dict(memory="100M", sounds=2, moves=2450),
+)
+def erasing_makes_room_after_a_restart(memory, sounds, moves):
+    with running_server(STET_MEMORY=memory):
+        client = Client()
+        fillers, beats = try_every_command_as_memory_fills(client, sounds, moves)
+    with running_server(STET_MEMORY=memory):
+        erase_to_make_room(Client(), fillers, beats)
+
+
+@check()
+@running_server(STET_MEMORY="160M")
 def several_clients_fill_memory():
     """They take the room from under one another, and each pastes lines with long replies."""
     clients = {f"dancer-{i}": Client() for i in range(3)}
@@ -308,25 +426,39 @@ def several_clients_fill_memory():
     assert listed == sorted([*clients, *copies])
 
 
+# ## Backups and old data
+
+
+@check()
 def a_backup_is_made_and_put_back():
     """These are README.md's steps."""
 
     def session(lines):
-        with running_server("live") as server:
+        with running_server() as server:
             replies = Client().paste(lines)
-            server.terminate()
-            assert server.wait(20) == 0
+            stop(server)
         return replies
 
     session(["record verse L", "rest 1"])
-    subprocess.run(["cp", "-a", "live", "backup"], check=True)
+    subprocess.run(["cp", "-a", "data", "backup"], check=True)
     assert session(["erase verse"]) == ["OK erased verse\n"]
-    os.rename("live", "aside")
-    subprocess.run(["cp", "-a", "backup", "live"], check=True)
+    os.rename("data", "aside")
+    subprocess.run(["cp", "-a", "backup", "data"], check=True)
     session(["record verse", "rest 2"])
     assert session(["show verse"])[0].startswith("OK verse: 3 beats")
 
 
+@contextlib.contextmanager
+def running_on_the_old_notebook():
+    """The last version without ranges wrote it. It has three steps, a verse and its mirror."""
+    with tarfile.open(os.path.join(HERE, "before-ranges.tar.gz")) as archive:
+        archive.extractall("data")
+    with running_server():
+        yield
+
+
+@check()
+@running_on_the_old_notebook()
 def the_old_notebook_is_whole():
     """These are the replies of the program that wrote it."""
     client = Client()
@@ -362,62 +494,13 @@ def the_old_notebook_is_whole():
     ]
 
 
-with running_server():
-    for check in [
-        a_web_page_runs_nothing,
-        input_that_ends_anywhere,
-        a_file_with_no_final_newline,
-        largest_phrase,
-        largest_changes,
-        largest_searches,
-        largest_searches_with_ranges,
-        many_clients_fill_the_notebook,
-    ]:
-        began = time.monotonic()
-        check()
-        print(f"{check.__name__}: {time.monotonic() - began:.1f} s")
+@check()
+@running_on_the_old_notebook()
+def the_old_notebook_can_be_edited():
+    client = Client()
+    client.say("record verse")
+    client.say("cut 1:1let", "OK verse: on L at count 3let")
 
-with running_server() as restarted:
-    reader = Client()
-    reader.say("phrases", "OK 10,000 phrases")
-    assert len(reader.say("show long")) == 5001
-    restarted.terminate()
-    assert restarted.wait(20) == 0
 
-with running_server("small", STET_MEMORY="64M"):  # That's room for about one connection.
-    longest_listings()
-
-for limit, fewest_copies in [("64M", 22), ("100M", 38)]:
-    with running_server(f"full-{limit}", STET_MEMORY=limit):
-        a_long_phrase_fills_memory(fewest_copies)
-
-for limit, sounds, moves, restarts in [
-    ("64M", 1, 4900, False),
-    ("64M", 1, 4900, True),
-    ("64M", 32, 150, True),
-    ("100M", 2, 2450, True),
-]:
-    data = f"brim-{sounds}-{restarts}"
-    with running_server(data, STET_MEMORY=limit):
-        filler = Client()
-        written = every_command_as_memory_fills(filler, sounds, moves)
-        if not restarts:
-            erasing_makes_room(filler, *written)
-    if restarts:
-        with running_server(data, STET_MEMORY=limit):
-            erasing_makes_room(Client(), *written)
-
-with running_server("crowded", STET_MEMORY="160M"):
-    several_clients_fill_memory()
-
-a_backup_is_made_and_put_back()
-
-# The last version without ranges wrote this, from README.md's session up to its `mirror`.
-with tarfile.open(os.path.join(os.path.dirname(__file__), "before-ranges.tar.gz")) as archive:
-    archive.extractall("old")
-
-with running_server("old"):
-    the_old_notebook_is_whole()
-    editor = Client()
-    editor.say("record verse")
-    editor.say("cut 1:1let", "OK verse: on L at count 3let")
+if __name__ == "__main__":
+    run_checks()

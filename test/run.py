@@ -15,9 +15,23 @@ from concurrent.futures import ThreadPoolExecutor
 HERE = os.path.dirname(os.path.abspath(__file__))
 PROGRAM = os.path.abspath(os.environ["PROGRAM"])
 PORT = int(os.environ["PORT"])
-SOUND = "s" * 40
+
+# These are README.md's limits.
+MAX_STEPS = 1_000
+MAX_PHRASES = 10_000
+MAX_SOUNDS = 64  # in a step or a rhythm
+MAX_MOVES = 5_000  # in a phrase, if each is a rest or has one sound
+MAX_LINE = 8_192
+MAX_NAME = 40
+
+SOUND = "s" * MAX_NAME
+
+# These two lengths take a lot of room to write. The denominator is the finest division of the beat
+# (`beat` in src/beats.stet), and neither numerator shares a factor with it, so the server can't
+# shorten them. Each is about 1/578 beat, so a phrase of them stays under the limit on beats.
 QUICKER = "1000000000001/577614211574400"
 SLOWER = "1000000000003/577614211574400"
+
 OK_OR_FULL = ("OK", "ERR storage:")
 MEMORY_IS_FULL = "ERR storage: there isn't enough memory for that, so erase some phrases\n"
 
@@ -157,11 +171,40 @@ def input_that_ends_anywhere():
 # ## The largest sizes
 
 
+def long_name(number):
+    return str(number).zfill(MAX_NAME)
+
+
+def define_the_most_steps(client, definition):
+    for i in range(MAX_STEPS):
+        client.say(f"define {long_name(i)} {definition}")
+
+
+def enter_many(client, move, times):
+    per_line = MAX_LINE // len(f"{move} ")
+    for done in range(0, times, per_line):
+        client.say(f"{move} " * min(per_line, times - done))
+
+
+def rows(reply):
+    """A reply's lines that list a move."""
+    return [line for line in reply[:-1] if not line.startswith("  took out ")]
+
+
+def position_of(row):
+    return row.split()[0]
+
+
+def moves_taken_out(reply):
+    """Each move is two words, unless it's marked as old."""
+    return len(reply[0].removeprefix("  took out ").split()) / 2
+
+
 def record_long_and_its_image(client):
     """Records `long`, with the most moves that a phrase can have, and mirrors it as `image`."""
     client.say(f"define {SOUND} any -> same {SOUND}:30/31")
     client.say("record part L")
-    client.say(f"R {SOUND} " * 125)
+    enter_many(client, f"R {SOUND}", MAX_MOVES // 40)
     client.say("record long L")
     for _ in range(40):
         client.say("add part")
@@ -177,9 +220,9 @@ def record_long_and_its_image(client):
 def largest_phrase():
     client = Client()
     record_long_and_its_image(client)
-    listing = client.say("show long")
-    assert len(listing) == 5001
-    assert client.say("mirror image as again")[:-1] == listing[:-1]
+    listed = rows(client.say("show long"))
+    assert len(listed) == MAX_MOVES
+    assert rows(client.say("mirror image as again")) == listed
 
 
 @check()
@@ -192,12 +235,17 @@ def largest_changes():
     client.say("record changed")
     original = client.say("show long")
     client.say("replace 1:1 with rest 1/2 rest 1/2", "ERR limit")
-    assert len(client.say("replace 1:1 with rest 1/7")) == 5002
-    last = client.say("cut 1:1")[1164].split()[0]
-    reply = client.say(f"replace 1:1 to {last} with" + " rest 1" * 1165)
-    assert len(reply) == 5002 and reply[0].count(SOUND) == 1164
-    taken_out, _ = client.say(f"cut 1:1 to {reply[-2].split()[0]}", "OK changed: on L at count 1,")
-    assert len(taken_out.split()) == 2 + 2 * 5000
+    assert len(rows(client.say("replace 1:1 with rest 1/7"))) == MAX_MOVES
+
+    # After this cut there's room for one more move, so the rests replace one fewer than themselves.
+    listed = rows(client.say("cut 1:1"))
+    rests = (MAX_LINE - len("replace 1:1 to 999:1+30/31 with")) // len(" rest 1")
+    last = position_of(listed[rests - 2])
+    reply = client.say(f"replace 1:1 to {last} with" + " rest 1" * rests)
+    assert len(rows(reply)) == MAX_MOVES and reply[0].count(SOUND) == rests - 1
+
+    reply = client.say(f"cut 1:1 to {position_of(rows(reply)[-1])}", "OK changed: on L at count 1,")
+    assert moves_taken_out(reply) == MAX_MOVES and not rows(reply)
     client.say(f"cut {'9' * 8000}:1", "ERR missing")
     assert client.say("show long") == original
 
@@ -209,14 +257,14 @@ def largest_searches():
     client = Client()
     record_long_and_its_image(client)
     client.say("bridge long to image")
-    for sounds in [64, 1]:
-        for i in range(1000):
-            client.say(f"define {i:040} any -> standing" + f" {SOUND}:1/3" * sounds)
+    for sounds in [MAX_SOUNDS, 1]:
+        define_the_most_steps(client, "any -> standing" + f" {SOUND}:1/3" * sounds)
         client.say("define extra any -> same tap:1", "ERR limit")
         client.say("steps", "OK 1,000 steps")
-        client.say("rhythm" + " 1/3" * 64, "OK offers 1 to 5 of the shortest 50")
+        client.say("rhythm" + " 1/3" * MAX_SOUNDS, "OK offers 1 to 5 of the shortest 50")
         client.say(f"keep 50 as bridge-{sounds}")
-    client.say("rhythm" + " 78" * 63 + " 86", "OK offers 1 to 5 of the shortest 50, filling 5000")
+    longest_rhythm = "rhythm" + " 78" * 63 + " 86"  # That's 64 sounds in 5,000 beats.
+    client.say(longest_rhythm, "OK offers 1 to 5 of the shortest 50, filling 5000")
 
 
 @check()
@@ -226,18 +274,18 @@ def largest_searches_with_ranges():
     client = Client()
     record_long_and_its_image(client)
     client.say("bridge long to image")
-    rhythm = "rhythm" + " 1/3 2/3" * 32
-    left_out = "".join(f" {i:040}" for i in range(190))
-    for sounds in [64, 32, 1]:
+    rhythm = "rhythm" + " 1/3 2/3" * (MAX_SOUNDS // 2)
+    left_out = (MAX_LINE - len(f"{rhythm} without")) // (1 + MAX_NAME)
+    names = " ".join(long_name(i) for i in range(left_out))
+    for sounds, first_foot in [(MAX_SOUNDS, "R"), (MAX_SOUNDS // 2, "L"), (1, "L")]:
         own = f" {SOUND}:1" * sounds
-        for i in range(1000):
-            client.say(f"define {i:040} any -> standing{own} range 1/4 to 5000")
+        define_the_most_steps(client, f"any -> standing{own} range 1/4 to 5000")
         client.say(rhythm, "OK offers 1 to 5 of the shortest 50")
-        offers = client.say(f"{rhythm} without{left_out}", "OK offers 1 to 5 of the shortest 50")
-        assert offers[0].startswith(f"  1. {'R' if sounds == 64 else 'L'} {190:040}:1/3"), offers[0]
+        offers = client.say(f"{rhythm} without {names}", "OK offers 1 to 5 of the shortest 50")
+        assert offers[0].startswith(f"  1. {first_foot} {long_name(left_out)}:1/3"), offers[0]
         client.say(f"keep 50 as retimed-{sounds}")
     client.say("record retimed-1")
-    client.say(f"R {0:040}:" + ",".join(["1"] * 4000), "ERR range")
+    client.say(f"R {long_name(0)}:" + ",".join(["1"] * 4000), "ERR range")
 
 
 @check()
@@ -245,14 +293,13 @@ def largest_searches_with_ranges():
 def many_clients_fill_the_notebook():
     client = Client()
     record_long_and_its_image(client)
-    for i in range(1000):
-        client.say(f"define {i:040} any -> standing {SOUND}:1 range 1/4 to 5000")
-    room = 10_000 - len(client.say("phrases")[:-1])
+    define_the_most_steps(client, f"any -> standing {SOUND}:1 range 1/4 to 5000")
+    room = MAX_PHRASES - len(client.say("phrases")[:-1])
 
     def record_share(first):
         writer = Client()
         for i in range(first, room, 20):
-            writer.say(f"record {i:040} both")
+            writer.say(f"record {long_name(i)} both")
 
     with ThreadPoolExecutor(20) as pool:
         list(pool.map(record_share, range(20)))
@@ -260,40 +307,97 @@ def many_clients_fill_the_notebook():
     client.say("phrases", "OK 10,000 phrases")
 
 
-@check()
-@running_server(STET_MEMORY="64M")  # That's room for about one connection.
-def longest_listings():
-    """They have the longest names and fractions, and the widest move among the most moves."""
-    client = Client()
-    sounds = f" {SOUND}:{QUICKER}" * 64
-    for i in range(1000):
-        client.say(f"define {i:040} any -> same{sounds} range {QUICKER} to {SLOWER}")
-    client.say("steps", "OK 1,000 steps")
-    client.say(f"define {0:040} any -> same {SOUND}:30/31")
+# ## The longest replies
+#
+# They have the longest names and fractions, and the widest move among the most moves. That one has
+# the most sounds, and each of the others has one.
+
+WIDE_STEP, NARROW_STEP = long_name(1), long_name(0)
+NARROW_MOVES = MAX_MOVES - MAX_SOUNDS
+ROOM_FOR_ONE_CONNECTION = "64M"
+
+
+def define_the_widest_steps(client):
+    sounds = f" {SOUND}:{QUICKER}" * MAX_SOUNDS
+    define_the_most_steps(client, f"any -> same{sounds} range {QUICKER} to {SLOWER}")
+
+
+def record_wide_and_its_image(client):
+    """The moves of `wide` have their steps' own lengths. Returns the listing of its `image`."""
+    define_the_widest_steps(client)
+    client.say(f"define {NARROW_STEP} any -> same {SOUND}:30/31")
     client.say("record wide L in 64 from 60")
-    client.say(f"R {1:040}")
-    for _ in range(39):
-        client.say(f"R {0:040} " * 125)
-    client.say(f"R {0:040} " * 61)
+    client.say(f"R {WIDE_STEP}")
+    enter_many(client, f"R {NARROW_STEP}", NARROW_MOVES)
     client.say("rest 1", "ERR limit")
-    assert len(client.say("mirror wide as image")) == len(client.say("show wide")) == 4938
+    return client.say("mirror wide as image")
 
-    client.say(f"define {0:040} any -> same {SOUND}:30/31 range {QUICKER} to 1")
+
+def record_retimed(client):
+    """Each move of `retimed` is written with its lengths. The other two phrases take up memory."""
+    record_wide_and_its_image(client)
+    client.say(f"define {NARROW_STEP} any -> same {SOUND}:30/31 range {QUICKER} to 1")
     client.say("record retimed L in 64 from 60")
-    client.say(f"R {1:040}:" + ",".join([QUICKER, SLOWER] * 32))
-    for moves in [100] * 49 + [36]:
-        client.say(f"R {0:040}:{SLOWER} " * moves)
+    client.say(f"R {WIDE_STEP}:" + ",".join([QUICKER, SLOWER] * (MAX_SOUNDS // 2)))
+    enter_many(client, f"R {NARROW_STEP}:{SLOWER}", NARROW_MOVES)
     client.say("rest 1", "ERR limit")
-    assert len(client.say("show retimed")) == 4938
-    reply = client.say(f"replace 1:60 with L {1:040}:" + ",".join([SLOWER, QUICKER] * 32))
-    assert len(reply) == 4939
-    taken_out, _ = client.say(f"cut 1:60 to {reply[-2].split()[0]}")
-    assert len(taken_out.split()) == 2 + 2 * 4937
 
-    client.say("record wide")
-    client.say(f"define {0:040} any -> same {SOUND}:1")
-    taken_out, _ = client.say(f"cut 1:60 to {client.say('show wide')[-2].split()[0]}")
-    assert taken_out.count(f"R {0:040}:30/31 (old)") == 4936
+
+def cut_every_move(client, name):
+    return client.say(f"cut 1:60 to {position_of(rows(client.say(f'show {name}'))[-1])}")
+
+
+@check()
+@running_server(STET_MEMORY=ROOM_FOR_ONE_CONNECTION)
+def longest_list_of_steps():
+    client = Client()
+    define_the_widest_steps(client)
+    client.say("steps", "OK 1,000 steps")
+
+
+@check()
+@running_server(STET_MEMORY=ROOM_FOR_ONE_CONNECTION)
+def longest_listing_of_a_phrase():
+    client = Client()
+    image = record_wide_and_its_image(client)
+    assert len(rows(image)) == len(rows(client.say("show wide"))) == 1 + NARROW_MOVES
+
+
+@check()
+@running_server(STET_MEMORY=ROOM_FOR_ONE_CONNECTION)
+def longest_listing_with_lengths():
+    client = Client()
+    record_retimed(client)
+    assert len(rows(client.say("show retimed"))) == 1 + NARROW_MOVES
+
+
+@check()
+@running_server(STET_MEMORY=ROOM_FOR_ONE_CONNECTION)
+def longest_reply_to_a_replacement():
+    client = Client()
+    record_retimed(client)
+    lengths = ",".join([SLOWER, QUICKER] * (MAX_SOUNDS // 2))
+    reply = client.say(f"replace 1:60 with L {WIDE_STEP}:{lengths}")
+    assert moves_taken_out(reply) == 1 and len(rows(reply)) == 1 + NARROW_MOVES
+
+
+@check()
+@running_server(STET_MEMORY=ROOM_FOR_ONE_CONNECTION)
+def longest_reply_to_a_cut():
+    client = Client()
+    record_retimed(client)
+    reply = cut_every_move(client, "retimed")
+    assert moves_taken_out(reply) == 1 + NARROW_MOVES and not rows(reply)
+
+
+@check()
+@running_server(STET_MEMORY=ROOM_FOR_ONE_CONNECTION)
+def the_most_moves_are_marked_as_old():
+    client = Client()
+    record_wide_and_its_image(client)
+    client.say(f"define {NARROW_STEP} any -> same {SOUND}:1")
+    taken_out, _ = cut_every_move(client, "wide")
+    assert taken_out.count(f"R {NARROW_STEP}:30/31 (old)") == NARROW_MOVES
 
 
 # ## Full memory
@@ -312,6 +416,7 @@ def copies_until_full(client, name):
 
 @check(dict(memory="64M", fewest_copies=22), dict(memory="100M", fewest_copies=38))
 def a_long_phrase_fills_memory(memory, fewest_copies):
+    """`fewest_copies` is a little under what fits today, to catch a phrase that takes more room."""
     with running_server(STET_MEMORY=memory):
         client = Client()
         client.say("define shuffle any -> same a:1/4")
@@ -335,7 +440,7 @@ def try_every_command_as_memory_fills(client, sounds, moves):
 
     Returns the phrases that took up the room, and the others' lengths by the replies that she got.
     """
-    wide = f" {SOUND}:{QUICKER}" * 64
+    wide = f" {SOUND}:{QUICKER}" * MAX_SOUNDS
     for i in range(200):
         client.say(f"define wide-{i} any -> same{wide}")
     client.say(f"define {SOUND} any -> same" + f" {SOUND}:1/{sounds}" * sounds)
@@ -347,7 +452,7 @@ def try_every_command_as_memory_fills(client, sounds, moves):
         client.say("rest 1 " * rests)
 
     beats, fillers = {"large": moves}, []
-    search = "rhythm" + f" 1/{sounds}" * 64
+    search = "rhythm" + f" 1/{sounds}" * MAX_SOUNDS
     for name in ["large", "medium", "small"]:
         client.say("bridge large to large")
         client.fits(search)  # The connection holds these offers while memory fills.
@@ -356,7 +461,7 @@ def try_every_command_as_memory_fills(client, sounds, moves):
         if not client.fits(search):
             client.say("keep 1 as link", "ERR missing")
         elif client.fits(f"keep 1 as link-{name}"):
-            beats[f"link-{name}"] = 64 // sounds
+            beats[f"link-{name}"] = MAX_SOUNDS // sounds
 
         client.say("record large")
         edits = {"rest 1": 1, "undo": -1, "cut 1:1": -1, "replace 1:1 with rest 1 rest 1": 1}
@@ -375,8 +480,8 @@ def erase_to_make_room(client, fillers, beats):
     client.say("phrases")  # She has to be able to see what she could erase.
     for name in reversed(fillers):
         client.say(f"erase {name}")
-    rows = [line.split() for line in client.say("phrases")[:-1]]
-    listed = {name.rstrip(":"): int(length) for name, length, *_ in rows}
+    summaries = [line.split() for line in client.say("phrases")[:-1]]
+    listed = {name.rstrip(":"): int(length) for name, length, *_ in summaries}
     assert listed == {"medium": 400, "small": 40, **beats}, (listed, beats)
     client.say("mirror large as again")
 

@@ -1,16 +1,33 @@
 # Tap Phrase Notebook
 
-A TCP dialogue for sketching tap routines. You define your steps, and record phrases with them. The
-server counts each sound against the bar, catches a step that needs the foot you're standing on, and
-finds bridges from one phrase to the next. Each line is saved as you enter it.
+This is a notebook for a tap dancer who sketches routines. You define your steps, and record phrases
+with them. The notebook counts each sound against the bar, catches a step that needs the foot you're
+standing on, and finds short bridges from one phrase to the next. It saves each line as you enter
+it.
+
+## Running it
+Build the server, and start it with a port and a folder to keep the notebook in:
 
     stet build
     tmp/main --port 7000 --data data
 
-Connect from the same machine with any line client, such as `nc 127.0.0.1 7000`. There's no sign-in.
+Then connect from the same machine with any line client, such as `nc 127.0.0.1 7000`. There's no
+sign-in. `help` prints [the list of commands](src/help.txt), and capitals make no difference. A
+reply is any number of lines indented by two spaces and then `OK …`, or else it's one line of
+`ERR code: reason`.
 
-## A session
-You type what follows each `>`.
+The examples below are one session, which begins with an empty notebook. You type what follows each
+`>`.
+
+## Sketching a routine
+### Define your steps
+You define a step once, for both sides, by what the dancing foot bears before it and after it. That
+foot is `free` if it has none of your weight, `standing` if it has all of it, and `both` if you're
+on both feet. Before the arrow you list what the step can begin from, or write `any`. After the
+arrow you say what it leaves, or write `same` if your weight doesn't move.
+
+Then you name each sound, and give its length, which is the time in beats until the next one. So a
+shuffle needs a free foot, leaves it free, and makes two sounds of a third of a beat each:
 
     > define shuffle free -> same brush:1/3 spank:1/3
     OK defined shuffle
@@ -18,6 +35,16 @@ You type what follows each `>`.
     OK defined step
     > define hop standing -> same hop:1/3
     OK defined hop
+
+### Record a phrase
+Your *stance* is where your weight is, which is `L`, `R` or `both`. You begin a phrase by giving its
+name and your first stance. It's in 4 from count 1, unless you add something like `in 3 from 2`.
+Then you enter its *moves*. Each is a foot and a step, or a `rest` of some beats.
+
+The reply lists each move's *position*, the count of each sound, and the stance that it leaves. A
+position such as `2:3&` is a bar and a count. Triplets are counted `1 1trip 1let`, sixteenths are
+counted `1 1e 1& 1a`, and anything else is a fraction, as in `1+2/5`.
+
     > record verse L
     OK verse: on L at count 1, 4 beats left in bar 1
     > R shuffle  L hop  R step
@@ -32,6 +59,9 @@ You type what follows each `>`.
       1:3      L shuffle  brush@3 spank@3trip  on R
       1:3let   L step     step@3let            on L
     OK verse: on L at count 4, 1 beat left in bar 1
+
+A mirror is a copy of a phrase on the other foot:
+
     > mirror verse as answer
       1:1      L shuffle  brush@1 spank@1trip  on R
       1:1let   R hop      hop@1let             on R
@@ -40,6 +70,13 @@ You type what follows each `>`.
       1:3      R shuffle  brush@3 spank@3trip  on L
       1:3let   R step     step@3let            on R
     OK answer: 3 beats in 4, from 1:1 on R to 1:4 on R
+
+### Bridge two phrases
+The verse ends on L, and the answer begins on R. To get from one to the other, you give a *rhythm*,
+which is the length of each note, with `rest:BEATS` for a silence. The notebook offers the
+combinations of your steps that sound that rhythm and land in the right stance. You get up to 50
+offers, with the fewest steps first, and `more` shows the next five.
+
     > bridge verse to answer
       verse leaves you on L at count 4
       answer begins on R at count 1
@@ -56,6 +93,9 @@ You type what follows each `>`.
       1:4     R shuffle  brush@4 spank@4trip  on L
       1:4let  R step     step@4let            on R
     OK link: 1 beat in 4, from 1:4 on L to 2:1 on R
+
+Now you can join the three phrases:
+
     > record routine L
     OK routine: on L at count 1, 4 beats left in bar 1
     > add verse
@@ -68,7 +108,12 @@ You type what follows each `>`.
     OK routine: 7 beats in 4, from 1:1 on L to 2:4 on R
 
 ## One step in several timings
-Give a step a range, and each of its sounds may last any length in it. Bridges use that too.
+The lengths in a step's definition are its *own* lengths, and with no range it allows only those. If
+you give it a range, which has to include them, each of its sounds may last any length in that
+range. A step may open with a silence, written `rest:BEATS`, and that never changes.
+
+A move may give a length for each sound, as in `R shuffle:2/3,1/3`, or one for them all, as in
+`R shuffle:1/3`. If it gives none, it has the step's own.
 
     > define shuffle free -> same brush:1/2 spank:1/2 range 1/4 to 2/3
     OK redefined shuffle
@@ -84,6 +129,11 @@ Give a step a range, and each of its sounds may last any length in it. Bridges u
     OK swing: on L at count 4, 1 beat left in bar 1
     > R step:1/4
     ERR range: step has 1 sound, and allows lengths from 1/3 to 1
+
+Bridges use ranges too. In an offer, a step's last sound lasts until the next step begins or the gap
+ends, if the step allows that. If that's too long, it has its own length and a rest follows. To
+leave some steps out of one search, end the rhythm with `without` and their names.
+
     > bridge swing to answer
       swing leaves you on L at count 4
       answer begins on R at count 1
@@ -95,13 +145,11 @@ Give a step a range, and each of its sounds may last any length in it. Bridges u
       3. R step:1/3  L step:1/3  R step:1/3
     OK offers 1 to 3 of 3, filling 1 beat
 
-A notebook from before there were ranges opens as it was. The older program may not open it again
-after that, so [make a backup](#backups) first if you might go back.
-
-## Changing the middle of a phrase
-While you're recording, name a move by the position that `show` lists, or several as
-`FIRST to LAST`. The later moves slide to follow straight on. They keep their feet, so they have to
-fit your stance.
+## Changing a phrase
+While you're recording, `undo` takes back the phrase's last move. It doesn't reverse a cut or a
+replacement. For `cut` and `replace`, you name a move by the position that `show` lists, or several
+as `FIRST to LAST`. The later moves slide to follow straight on. They keep their feet, so they have
+to fit your stance.
 
     > record swing
     OK swing: on L at count 4, 1 beat left in bar 1
@@ -125,8 +173,6 @@ fit your stance.
       took out R step:1 L shuffle:1/4 L step
     OK swing: on L at count 1trip, 3 2/3 beats left in bar 1
 
-`undo` still takes back the phrase's last move, and doesn't reverse a cut or a replacement.
-
 A step's timing is its number of sounds, their own lengths and its opening silence. If you've
 changed that since you entered a move, `took out` and `took back` give the move's lengths and then
 `(old)`, as in `took out R shuffle:1/2 (old) L hop`. A move with no mark has the same timing if you
@@ -145,33 +191,22 @@ any `ERR`:
 A misspelled command such as `recrod` can't be told from other slips, so it ends nothing. The lines
 that you paste after it still go to the phrase that you were recording.
 
-## The dialogue
-`help` prints [the list of commands](src/help.txt). A reply is any number of lines indented by two
-spaces, and then `OK …`, or else it's one line of `ERR code: reason`. Capitals make no difference.
-
-- **A step** is defined once for both sides, by what the dancing foot bears before and after: `free`
-  (no weight), `standing` (all of it) or `both` (you're on both feet). Each sound has the time until
-  the next one, in beats.
-- **A range** has to include the step's own lengths, which are those that `steps` lists. An opening
-  silence never changes. A step with no range allows only its own lengths.
-- **A move** may give a length for each sound, as in `R shuffle:2/3,1/3`, or one for them all, as in
-  `R shuffle:1/3`. With none, it has the step's own.
-- **A position** such as `2:3&` is a bar and a count. Sixteenths go `1 1e 1& 1a`, triplets go
-  `1 1trip 1let`, and anything else is a fraction, as in `1+2/5`.
-- **A length** is a whole number or a fraction. A beat can be split into any number of parts up to
-  36, and many more, such as 48, 64 and 128. One that can't be kept exactly, such as 1/37, is
+## Limits
+- There's room for 1,000 steps and 10,000 phrases. A step or a rhythm has up to 64 sounds, a phrase
+  has up to 5,000 sounds and rests, and each lasts up to 5,000 beats.
+- A name is up to 40 letters, digits and hyphens, and a line has up to 8,192 bytes.
+- A length is a whole number or a fraction. A beat can be split into any number of parts up to 36,
+  and many more, such as 48, 64 and 128. A length that can't be kept exactly, such as 1/37, is
   refused.
-- **A rhythm** is the length of each note, with `rest:BEATS` for a silence. You get up to 50 offers,
-  five at a time, with the fewest steps first. End it with `without` and some steps to leave them
-  out of that search.
-- **In an offer,** a step's last sound lasts until the next step begins or the gap ends, if the step
-  allows that. If that's too long, it has its own length and a rest follows.
-
-There's room for 1,000 steps and 10,000 phrases. A step or a rhythm has up to 64 sounds, a phrase up
-to 5,000 sounds and rests, and each lasts up to 5,000 beats. A line has up to 8,192 bytes.
-The notebook is held in memory, where the largest phrase takes about 2 MB. When memory is full, a
-line that doesn't fit gets `ERR storage`, and the connection stays open. Even a long listing, a
-search or a `cut` may not fit. Erase some phrases to make room.
+- The notebook is held in memory, where the largest phrase takes about 2 MB. When memory is full, a
+  line that doesn't fit gets `ERR storage`, and the connection stays open. Even a long listing, a
+  search or a `cut` may not fit. Erase some phrases to make room.
+- A `cut` takes out whatever begins at its position now. If you send it twice, or work from a
+  listing that's out of date, it may take out another move.
+- There's just one copy of the notebook. If a data file is cut short after a crash, the notebook
+  opens without the lines that were lost, and you aren't told. So make backups.
+- A notebook from before there were ranges opens as it was. The older program may not open it again
+  after that, so make a backup first if you might go back.
 
 ## Backups
 **Stop the server first,** both to make a backup and to put one back. A copy that's made while it
@@ -190,85 +225,56 @@ To put one back:
 4. Start the server again, and check the notebook with `phrases`.
 
 ## What's proved
-These rules share one gap. It's only tested that your line is read correctly, that the phrases and
-steps which you name are the ones used, that the result is what's saved, and that the reply says so.
+These rules are proved of the code that works on steps and phrases, for every input. The way from
+your line to that code, and from there to the reply, is only tested.
 
-- **Stance.** In every phrase, each step begins from the stance that the last one leaves, as soon as
-  that one ends. A step is refused for your stance exactly when its foot doesn't bear what it needs,
-  so one that needs a free foot is never accepted on a foot that has weight on it. Any other move is
-  accepted if the phrase has room.
-- **Lengths.** In every phrase and offer, each sound has a length that the move's own copy of its
-  step allows, and an opening silence is unchanged. A move gets just the lengths that you give.
-  They're refused if you give the wrong number of them, or one that isn't allowed. Any others are
-  accepted, unless the move would last over 5,000 beats.
-- **Adding and undoing.** Adding a phrase adds just its own moves, on the same feet and at the same
-  lengths, and leaves you where it does. You have to be in its first stance. If you are, and there's
-  room, it's accepted. Undoing takes back the last move and nothing else.
-- **Cutting and replacing** take out just the moves from the one that begins at your first position
-  to the one at your last, and put any new ones in their place. The others keep their order, feet,
-  lengths and copies of their steps. The phrase keeps its meter, first count and first stance, and
-  no other phrase or step changes. The check that your positions are in order and inside the bar is
-  only tested. Once they pass it, the change is accepted if a move begins at each, and the result
-  can be danced within the limits.
-- **Time.** A fraction is kept exactly or refused, and never refused for splitting the beat into 36
-  parts or fewer, or into 48, 64 or 128. The sounds of a step or a rhythm fall at the times that its
-  notes give. A phrase lasts the sum of its moves, and each sound gets the count that it's heard on,
-  after any silence in its step.
-- **Every offer is a bridge.** It begins on the count and the stance that the first phrase ends on,
-  and lands in the stance that the next one begins from. It lasts exactly as long as the rhythm, has
-  just the rhythm's sounds at just their times, and uses only saved steps that you haven't left out.
-  A rest follows a step only if its last sound isn't allowed to last until the next step or the
-  gap's end. That sound then has its own length. A bridge may bring the next phrase in on another
-  count than it was recorded from, and the note that tells you so is only tested.
-- **No bridge is missed.** If the steps that you haven't left out make such a bridge, at any lengths
-  that they allow, you're offered those steps on those feet. The one exception is when you already
-  have 50 offers, and none has more steps than that bridge. The fewest steps come first. The search
-  always ends with an answer, given enough memory and stack. It's refused just if one of its
-  phrases, or a step that you leave out, is missing.
-- **Keeping.** You can choose an offer exactly when its first count and its stances still fit the
-  two phrases, and each of its steps is still defined just as it was for the search.
-- **Mirroring** puts every step on the other foot and keeps the timing. Doing it twice gives back
-  the original.
-- **A refused line.** After a refused `record` you aren't recording, and after a refused `rhythm` or
-  `bridge` you have no offer to choose. A refused `bridge` ends the bridging, and a refused `rhythm`
-  leaves you bridging the same phrases. In every other case your mode and offers stay as they were.
-  Finding the line's first word is only tested. The store is told to discard a refused line's edits.
-  But a line that gets `ERR storage` may have been saved all the same, so look before you enter it
-  again.
-- **Saving.** A command makes at most one change, and one that edits the notebook only gets `OK`
-  once the store has kept it. Saving a new phrase never replaces another. Defining or forgetting a
-  step, saving a new phrase or erasing one leaves all the others alone.
+- **Stance.** Each step begins from the stance that the last move leaves, as soon as that ends. A
+  step is refused for your stance exactly when its foot doesn't bear what it needs. Any other move
+  is accepted if the phrase has room.
+- **Time.** A fraction is kept exactly or refused, and the divisions of the beat that are listed
+  above are kept. A phrase lasts the sum of its moves, and each sound gets the count that it's heard
+  on.
+- **Lengths.** A move gets just the lengths that you give, and is refused for them exactly when its
+  step doesn't allow them. Each move in a phrase or an offer keeps a copy of its step, and has only
+  lengths which that copy allows.
+- **Adding and undoing.** `add` adds just the other phrase's moves. It's accepted if you're in that
+  phrase's first stance and there's room. `undo` takes back just the last move.
+- **Cutting and replacing** change just the moves that you name, and no other phrase. Once your
+  positions have passed their check and each names a move, the change is accepted if the result can
+  be danced within the limits.
+- **Mirroring** swaps your feet and keeps the timing, and doing it twice gives back the original.
+- **Every offer is a bridge.** It begins where the first phrase ends, lands in the next one's first
+  stance, sounds just your rhythm and fills it exactly. It uses only steps that you have and haven't
+  left out.
+- **No bridge is missed,** unless you already have 50 offers with no more steps than it has. The
+  fewest steps come first, and the search always ends, given enough memory and stack.
+- **Keeping.** You can choose an offer exactly when it still connects its two phrases and its steps
+  are unchanged.
+- **A refused line** ends just what's listed [above](#when-a-line-is-refused), and the store is told
+  to discard its edits.
+- **Saving.** A line makes at most one change, and an edit only gets `OK` once the store has kept
+  it. A new phrase never replaces another. Defining or forgetting a step, saving a new phrase or
+  erasing one leaves all the others alone.
 
-The proofs take the store's word that it saves, reads and discards rows as it says. They also share
-a few one-line definitions with the code: what a foot bears in each stance, a phrase's last stance,
-and a move's start, length and number of sounds. Those are only tested.
-
-## What's checked as it runs
-A step or a phrase that's read back from disk is checked against its rules again. Where the compiler
-can't rule out an overflow or a bad index, it checks for one, and never carries on with a wrong value.
+The proofs take the store's word that it saves, reads and discards as it says.
 
 ## What's only tested
-- Reading lines, writing replies (including a move's bar and a count's spoken name), switching
-  modes, and that each command passes the right phrases and steps to the proved code and saves its
-  answer. Random sessions on two connections are compared, after every line, with a plain notebook
-  that shares no code with the server. That takes its offers from the server.
-- That a definition is refused for its range just when it should be, that a line's lengths are
-  checked before its stances, and how a move's lengths are written.
-- That a notebook from before ranges opens whole and gives the same offers. test/run.py opens one
-  that the older program wrote.
-- That `(old)` marks just the moves whose steps have other timing, and that any other move has the
-  same timing when you enter it again, or is refused.
-- That entering moves, `add` and `undo` change only the phrase that you're recording.
-- That a position is refused just when it's badly written, outside the bar, before FIRST or at no
-  move, and that a replacement is refused if the finished phrase is over a limit.
-- That no offer comes twice, and the order of those with equally few steps. The search is compared
-  with a slow one that tries everything, at every allowed length, on steps of up to 64 sounds.
-- That a valid command is accepted, beyond the cases above, such as a new step or a new phrase.
-- Showing the offers and paging through them, and the reason that you're given when there are none.
-- That an accepted line survives a crash, a power loss or a failing write, and that several
-  connections can work at once. There's just one copy, so back up the data folder: if a file in it
-  is cut short after a crash, the server starts without the lines that were cut.
-- That the steps for making a backup and putting it back work.
-- The largest sizes, which test/run.py tries on the built server.
-- That each line gets its reply when memory is full, and that erasing makes room. test/run.py fills
-  memory at limits from 64 MB to 160 MB.
+- Reading your line, including its first word and the check on its positions and ranges, is only
+  tested. So are switching modes, passing the right phrases and steps to the proved code, saving its
+  result in the right place and writing the reply. Random sessions are compared, after every line,
+  with a plain notebook that shares no code with the server, and takes its offers from it.
+- The proofs share a few one-line definitions with the code, such as what a foot bears in each
+  stance, a phrase's last stance and a move's length. Those are only tested.
+- The search is compared with a slow one that tries everything, which checks that no offer comes
+  twice and that ties are in order. Other tests cover paging, the notes on a phrase's count, the
+  reason that there's no bridge, and the `(old)` mark.
+- Simulations check that an accepted line survives a crash, a power loss or a failing write, and
+  that several connections can work at once.
+- test/run.py tries the built server at its largest sizes, with memory full, and on a notebook from
+  before ranges. It also follows this page's examples and its steps for backups.
+
+As the server runs, it also checks each step and phrase that it reads from disk against their rules.
+It checks for any overflow or bad index that the compiler couldn't rule out, and never carries on
+with a wrong value.
+
+To check all of this yourself, run `stet prove --thorough` and `stet test --thorough --scripts`.

@@ -5,6 +5,7 @@ Each function that's marked `@check` runs in an empty folder of its own, so none
 """
 import contextlib
 import os
+import re
 import socket
 import subprocess
 import tarfile
@@ -122,6 +123,21 @@ class Client:
 
     def fits(self, line):
         return self.say(line, OK_OR_FULL)[-1].startswith("OK")
+
+
+# ## README.md
+
+
+@check()
+@running_server()
+def the_readme_session_runs_as_shown():
+    with open(os.path.join(HERE, "..", "README.md")) as readme:
+        exchanges = re.findall(r"^    > (.*)\n((?:    [^>].*\n)+)", readme.read(), re.MULTILINE)
+    assert exchanges
+    client = Client()
+    for line, shown in exchanges:
+        reply = client.say(line, ("OK", "ERR"))
+        assert "".join(f"    {part}" for part in reply) == shown, (line, reply)
 
 
 # ## Odd input
